@@ -1,0 +1,20 @@
+# Notes
+
+## Open questions about the spec
+- **May evenness cost seeds?** Here it may. The planner stops at the first seed that reaches the
+  minimum, so it overshoots by less than one plant. It doesn't then put back a poor sprouter's
+  seeds, even if the minimum would still be met, since that would make the draw less even.
+- **Is a line that's already below its reserve an error?** Here it isn't. It's left alone.
+- **Should a plan that's out of reach still give a draw?** Here it does: every spare seed that can
+  sprout. It's marked as out of reach, so that nobody takes it for a success.
+
+## Rules that must always hold
+1. No line is ever drawn below its reserve.
+2. No seed is taken from a line that can't sprout.
+3. If my stocks can give the minimum, the draw expects at least that many plants, and less than one
+   plant more.
+4. If they can't, I'm told so, along with the most plants that could be expected.
+5. Expected plants are spread as evenly as stocks allow: no other draw that expects at least as many
+   plants has a smaller sum of squares of expected plants per line.
+6. A poorer sprouter never gets fewer seeds than a better one, unless it has run out.
+7. A sheet that's mistyped, or lists a line twice, is refused. It's never guessed at.
