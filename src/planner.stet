@@ -1,0 +1,95 @@
+// Plans how many seeds to draw from each maternal line. Start with `plan`.
+//
+// Think of a common level of expected plants that rises from zero. Each line sows the whole number
+// of seeds that comes nearest to that level, or all that it can spare if that's fewer. The level
+// stops rising when the lines together reach the minimum. All arithmetic is exact.
+
+pub type Seeds = Int where it >= 0
+
+// A number of expected plants, to a millionth of a plant.
+pub type Plants = Decimal(6)
+
+// A germination rate, which is the plants that are expected from one seed.
+pub type Rate = Plants where 0 <= it <= 1
+
+// This keeps every amount within 64 bits when it's counted in halves of a millionth of a plant.
+pub const max_minimum = 1_000_000_000_000
+
+pub type Minimum = Int where 0 <= it <= max_minimum
+
+// The seed of one mother plant. The planner doesn't look at the name, so list each line only once.
+pub data Line { name: Text, stock: Seeds, rate: Rate, reserve: Seeds }
+
+// What's drawn from one line, and the plants that are expected from it.
+pub data Portion { line: Line, seeds: Seeds, plants: Plants }
+
+// There's a portion for every line, in the order given. `plants` is their total.
+pub data Draw { portions: List<Portion>, plants: Plants }
+
+// If the minimum is out of reach, the draw is the one that expects the most plants.
+pub type Plan = reached(Draw) | out_of_reach(Draw)
+
+pub fn Plan.draw(self) -> read Draw {
+  match self {
+    :reached(draw) | :out_of_reach(draw) => draw
+  }
+}
+
+// Returns the seeds above the reserve, or 0 if the line can't sprout.
+pub fn Line.usable_seeds(self) -> Seeds {
+  if @rate == 0 { 0 } else { max(@stock - @reserve, 0) }
+}
+
+// Returns the most even draw that reaches `minimum` expected plants. Where lines tie for a seed,
+// the one that's listed first gives it.
+pub fn plan(lines: [Line], minimum: Minimum) -> Plan {
+  wanted = Plants(minimum)
+  level = last_level_short_of(lines, wanted)
+  var plants = Plants.units(Int(millionths_at(lines, level))), portions = List<Portion>()
+
+  // The lines whose next seed falls due at the next level are tied. They take it in turn, for as
+  // long as plants are missing.
+  for line in lines {
+    var seeds = seeds_at(line, level)
+    if plants < wanted and seeds_at(line, level + 1) > seeds {
+      seeds += 1
+      plants += line.rate
+    }
+
+    portions.push(Portion { line, seeds, plants: line.rate * seeds })
+  }
+
+  draw = Draw { portions, plants }
+  if plants >= wanted { :reached(draw) } else { :out_of_reach(draw) }
+}
+
+// Expected plants per line, in halves of a millionth, so that half of any rate is a whole number.
+type Level = Int where 0 <= it <= 2_000_000 * (max_minimum + 1)
+
+// Returns the number of seeds whose expected plants are nearest to the level, with halves rounded
+// up, or all of the line's usable seeds if that's fewer.
+fn seeds_at(line: Line, level: Level) -> Seeds {
+  rate = line.rate.units
+  if rate == 0 { return 0 }
+  min((level + rate) / (2 * rate), line.usable_seeds())
+}
+
+// Returns the plants that all the lines expect at a level, in millionths.
+fn millionths_at(lines: [Line], level: Level) -> i128 {
+  var total: i128 = 0
+  for line in lines { total += line.rate.units * seeds_at(line, level) }
+  total
+}
+
+// Bisects for the highest level at which the lines expect fewer plants than are wanted, or returns
+// 0 if none are wanted. It looks no further than half a plant above `wanted`. By then any line
+// that still had seeds would be enough alone, so if they're still short, they've all run out.
+fn last_level_short_of(lines: [Line], wanted: Plants) -> Level {
+  var low = 0, high = 2 * wanted.units + 1_000_000
+  while low < high {
+    middle = high - (high - low) / 2
+    if millionths_at(lines, middle) < wanted.units { low = middle } else { high = middle - 1 }
+  }
+
+  low
+}
