@@ -4,6 +4,8 @@
 // of seeds that comes nearest to that level, or all that it can spare if that's fewer. The level
 // stops rising when the lines together reach the minimum. All arithmetic is exact.
 
+part proofs/planner
+
 pub type Seeds = Int where it >= 0
 
 // A number of expected plants, to a millionth of a plant.
@@ -43,13 +45,51 @@ pub fn Line.usable_seeds(self) -> Seeds {
 // Returns the most even draw that reaches `minimum` expected plants. Where lines tie for a seed,
 // the one that's listed first gives it.
 pub fn plan(lines: [Line], minimum: Minimum) -> Plan {
+  claim never panics
+  claim terminates
+
+  spec portions_drawn = result.draw().portions
+  spec expected = result.draw().plants.units
+
+  // The draw is about the lines that were given, and its figures add up.
+  claim portions_drawn.size == lines.size
+  claim every at, portion in portions_drawn { portion.line == lines[at] }
+  claim every portion in portions_drawn {
+    portion.plants.units == portion.line.rate.units * portion.seeds
+  }
+
+  claim expected == portions_drawn.sum(portion => portion.plants.units)
+
+  // No seed comes out of a reserve, or from a line that can't sprout.
+  claim every portion in portions_drawn {
+    portion.seeds == 0
+      or (portion.line.stock - portion.seeds >= portion.line.reserve and portion.line.rate > 0)
+  }
+
+  // The minimum is reached whenever it can be, and is passed by less than one plant.
+  claim (result is :reached(_)) == (most_millionths(lines) >= minimum * 1_000_000)
+  claim if result is :reached(_) {
+    minimum * 1_000_000 <= expected < (minimum + 1) * 1_000_000
+  } else {
+    expected == most_millionths(lines)
+  }
+
   wanted = Plants(minimum)
-  level = last_level_short_of(lines, wanted)
+  level = last_level_short_of(lines, minimum)
   var plants = Plants.units(Int(millionths_at(lines, level))), portions = List<Portion>()
 
   // The lines whose next seed falls due at the next level are tied. They take it in turn, for as
   // long as plants are missing.
-  for line in lines {
+  for at, line in lines {
+    invariant portions.size == at
+    invariant plants.units
+      == portions.sum(portion => portion.plants.units) + total_at(lines[at..], level)
+    invariant 0 <= plants.units < wanted.units + 1_000_000
+    invariant plants >= wanted
+      or portions.sum(portion => portion.plants.units) == total_at(lines[..at], level + 1)
+    invariant portions.sum(portion => portion.plants.units) <= total_at(lines[..at], level + 1)
+
+    proof one_seed_per_level(line, level)
     var seeds = seeds_at(line, level)
     if plants < wanted and seeds_at(line, level + 1) > seeds {
       seeds += 1
@@ -59,8 +99,15 @@ pub fn plan(lines: [Line], minimum: Minimum) -> Plan {
     portions.push(Portion { line, seeds, plants: line.rate * seeds })
   }
 
+  proof no_level_gives_more(lines, level + 1)
+  proof short_at_the_top(lines, level + 1, wanted.units)
   draw = Draw { portions, plants }
   if plants >= wanted { :reached(draw) } else { :out_of_reach(draw) }
+}
+
+// The plants that could be expected from every seed above the reserves, in millionths.
+pub spec fn most_millionths(lines: [Line]) -> Int {
+  lines.sum(line => line.rate.units * max(line.stock - line.reserve, 0))
 }
 
 // Expected plants per line, in halves of a millionth, so that half of any rate is a whole number.
@@ -69,6 +116,8 @@ type Level = Int where 0 <= it <= 2_000_000 * (max_minimum + 1)
 // Returns the number of seeds whose expected plants are nearest to the level, with halves rounded
 // up, or all of the line's usable seeds if that's fewer.
 fn seeds_at(line: Line, level: Level) -> Seeds {
+  claim result == due(line, level)
+
   rate = line.rate.units
   if rate == 0 { return 0 }
   min((level + rate) / (2 * rate), line.usable_seeds())
@@ -76,19 +125,46 @@ fn seeds_at(line: Line, level: Level) -> Seeds {
 
 // Returns the plants that all the lines expect at a level, in millionths.
 fn millionths_at(lines: [Line], level: Level) -> i128 {
+  claim result == total_at(lines, level)
+
   var total: i128 = 0
-  for line in lines { total += line.rate.units * seeds_at(line, level) }
+  for at, line in lines {
+    invariant total == total_at(lines[..at], level)
+    invariant 0 <= total <= at * Int.max_value()
+
+    total += line.rate.units * seeds_at(line, level)
+  }
+
   total
 }
 
-// Bisects for the highest level at which the lines expect fewer plants than are wanted, or returns
-// 0 if none are wanted. It looks no further than half a plant above `wanted`. By then any line
-// that still had seeds would be enough alone, so if they're still short, they've all run out.
-fn last_level_short_of(lines: [Line], wanted: Plants) -> Level {
-  var low = 0, high = 2 * wanted.units + 1_000_000
+// Bisects for the highest level at which the lines fall short of the minimum, or returns 0 if the
+// minimum is 0. It looks no further than half a plant above the minimum. By then any line that
+// still had seeds would be enough alone, so if they're still short, they've all run out.
+fn last_level_short_of(lines: [Line], minimum: Minimum) -> Level {
+  spec top = 2_000_000 * minimum + 1_000_000
+
+  claim result <= top
+  claim if minimum == 0 {
+    result == 0 and total_at(lines, 0) == 0
+  } else {
+    total_at(lines, result) < minimum * 1_000_000
+  }
+
+  claim result == top or total_at(lines, result + 1) >= minimum * 1_000_000
+
+  wanted = Plants(minimum).units
+  var low = 0, high = 2 * wanted + 1_000_000
+  proof level_zero_is_empty(lines)
   while low < high {
+    invariant 0 <= low <= high <= top
+    invariant low == 0 or total_at(lines, low) < wanted
+    invariant high == top or total_at(lines, high + 1) >= wanted
+    decreases high - low
+
     middle = high - (high - low) / 2
-    if millionths_at(lines, middle) < wanted.units { low = middle } else { high = middle - 1 }
+    proof no_level_gives_more(lines, middle)
+    if millionths_at(lines, middle) < wanted { low = middle } else { high = middle - 1 }
   }
 
   low
