@@ -74,6 +74,30 @@ pub fn plan(lines: [Line], minimum: Minimum) -> Plan {
     expected == most_millionths(lines)
   }
 
+  // No other draw that keeps the reserves and expects as many plants is more even.
+  claim every other: List<Portion> {
+    if is_possible(other, lines) and other.sum(portion => portion.plants.units) >= expected {
+      unevenness(other) >= unevenness(portions_drawn)
+    }
+  }
+
+  // Seeds are drawn in turn, which settles ties.
+  claim every at, portion in portions_drawn {
+    every other_at, other in portions_drawn {
+      if portion.seeds > 0 and has_more(other) {
+        last_turn(portion) < next_turn(other)
+          or (last_turn(portion) == next_turn(other) and at < other_at)
+      }
+    }
+  }
+
+  // A poorer sprouter never gets fewer seeds than a better one, unless it has run out.
+  claim every poorer in portions_drawn {
+    every better in portions_drawn {
+      if poorer.line.rate < better.line.rate and has_more(poorer) { poorer.seeds >= better.seeds }
+    }
+  }
+
   wanted = Plants(minimum)
   level = last_level_short_of(lines, minimum)
   var plants = Plants.units(Int(millionths_at(lines, level))), portions = List<Portion>()
@@ -88,8 +112,23 @@ pub fn plan(lines: [Line], minimum: Minimum) -> Plan {
     invariant plants >= wanted
       or portions.sum(portion => portion.plants.units) == total_at(lines[..at], level + 1)
     invariant portions.sum(portion => portion.plants.units) <= total_at(lines[..at], level + 1)
+    invariant is_possible(portions, lines[..at])
+    invariant every portion in portions { is_nearest(portion, level + 1) }
+    invariant every portion in portions {
+      if has_more(portion) and next_turn(portion) == level + 1 { plants >= wanted }
+    }
+
+    invariant every first, earlier in portions {
+      every second, later in portions {
+        if first < second and has_more(earlier) and next_turn(earlier) == level + 1 {
+          later.seeds == 0 or last_turn(later) <= level
+        }
+      }
+    }
 
     proof one_seed_per_level(line, level)
+    proof due_in_turn(line, level)
+    proof due_in_turn(line, level + 1)
     var seeds = seeds_at(line, level)
     if plants < wanted and seeds_at(line, level + 1) > seeds {
       seeds += 1
@@ -101,6 +140,14 @@ pub fn plan(lines: [Line], minimum: Minimum) -> Plan {
 
   proof no_level_gives_more(lines, level + 1)
   proof short_at_the_top(lines, level + 1, wanted.units)
+  prove every other: List<Portion> {
+    if is_possible(other, lines) and other.sum(portion => portion.plants.units) >= plants.units {
+      unevenness(other) >= unevenness(portions)
+    }
+  } by {
+    nearest_is_most_even(lines, portions, other, level + 1)
+  }
+
   draw = Draw { portions, plants }
   if plants >= wanted { :reached(draw) } else { :out_of_reach(draw) }
 }
@@ -109,6 +156,30 @@ pub fn plan(lines: [Line], minimum: Minimum) -> Plan {
 pub spec fn most_millionths(lines: [Line]) -> Int {
   lines.sum(line => line.rate.units * max(line.stock - line.reserve, 0))
 }
+
+// The measure of evenness, where lower is more even. For a given total, it rises and falls with
+// the variance of expected plants among the lines.
+pub spec fn unevenness(portions: [Portion]) -> Int {
+  portions.sum(portion => portion.plants.units * portion.plants.units)
+}
+
+// Whether these portions could be drawn from the lines without touching a reserve.
+pub spec fn is_possible(portions: [Portion], lines: [Line]) -> Bool {
+  portions.size == lines.size and every at, portion in portions {
+    portion.line == lines[at]
+      and portion.plants.units == portion.line.rate.units * portion.seeds
+      and (portion.seeds == 0 or portion.line.stock - portion.seeds >= portion.line.reserve)
+  }
+}
+
+// Whether the line could give another seed that may sprout.
+pub spec fn has_more(portion: Portion) -> Bool {
+  portion.line.rate > 0 and portion.line.stock - portion.seeds > portion.line.reserve
+}
+
+// A seed's turn is the level that's halfway between its line's expected plants without and with it.
+pub spec fn last_turn(portion: Portion) -> Int { (2 * portion.seeds - 1) * portion.line.rate.units }
+pub spec fn next_turn(portion: Portion) -> Int { (2 * portion.seeds + 1) * portion.line.rate.units }
 
 // Expected plants per line, in halves of a millionth, so that half of any rate is a whole number.
 type Level = Int where 0 <= it <= 2_000_000 * (max_minimum + 1)
