@@ -1,0 +1,90 @@
+// Reads a curator's lines from CSV text, whose header names the columns line, stock, germination
+// and reserve. They may come in any order and any case, and other columns are ignored.
+
+import csv
+import unicode
+import ./planner { Line, Plants, Rate, Seeds }
+
+pub type Column = line | stock | germination | reserve
+
+// `row` is the number that a spreadsheet shows beside the row.
+pub type Problem =
+  | missing_column(Column)
+  | bad_cell(row: Int, column: Column, cell: Text)
+  | repeated_name(row: Int, first_row: Int, name: Text)
+
+Problem is Shown {
+  fn text(self) -> Text {
+    match self {
+      :missing_column(column) => "the header has no column called \"{column.name}\""
+      :bad_cell(row, column, cell) =>
+        "row {row}: {column.name} should be {expected_in(column)}, but is \"{cell}\""
+      :repeated_name(row, first_row, name) =>
+        "row {row}: line \"{name}\" is already listed in row {first_row}"
+    }
+  }
+}
+
+table expected_in(column: Column) -> Str {
+  :line              => "a name"
+  :stock or :reserve => "a whole number of seeds, 0 or more"
+  :germination       => "a fraction from 0 to 1 with up to 6 decimal places, or a percentage with %"
+}
+
+// Returns the lines in the order listed, or fails with a `Problem` or a `csv.ParseError`.
+pub fn parse(text: Str) -> List<Line> {
+  var reader = csv.named_reader(text, ',')
+  reader.rename_columns(name => unicode.trim(name).lower_ascii())
+  if Column.all.first_where(column => not reader.names.has(column.name)) is some(column) {
+    fail Problem.missing_column(column)
+  }
+
+  var lines = List<Line>(), rows_by_name = Map<Text, Int>()
+  while reader.next() {
+    // Spreadsheets export an empty row as a run of commas.
+    if reader.row.all(cell => cell.is_blank()) { continue }
+    line = parse_row(reader)
+
+    // If a line were listed twice, its spare seeds could be drawn twice, out of its reserve.
+    if rows_by_name.get(line.name) is some(first_row) {
+      fail Problem.repeated_name(reader.row_number, first_row, line.name)
+    }
+
+    rows_by_name[line.name] = reader.row_number
+    lines.push(line)
+  }
+
+  lines
+}
+
+fn parse_row(reader: csv.Reader) -> Line {
+  Line {
+    name: parse_cell(reader, :line, parse_name),
+    stock: parse_cell(reader, :stock, parse_seeds),
+    rate: parse_cell(reader, :germination, parse_rate),
+    reserve: parse_cell(reader, :reserve, parse_seeds),
+  }
+}
+
+fn parse_cell<T: Owned>(reader: csv.Reader, column: Column, parser: fn(Str) -> T?) -> T {
+  cell = unicode.trim(reader.get(column.name) else panic("the header was checked"))
+  parser(cell) else fail Problem.bad_cell(reader.row_number, column, cell)
+}
+
+fn parse_name(cell: Str) -> Text? {
+  if cell.is_empty() { none } else { cell }
+}
+
+fn parse_seeds(cell: Str) -> Seeds? { Seeds.of(try cell.to_int()) }
+
+// With two places fewer than a Rate, it counts in the same units.
+type Percentage = Decimal(4)
+
+fn parse_rate(cell: Str) -> Rate? {
+  if cell.strip_suffix("%") is some(number) {
+    percentage = try Percentage.read(unicode.trim(number))
+    return Rate.of(Plants.units(percentage.units))
+  }
+
+  Rate.of(try Plants.read(cell))
+}

@@ -1,0 +1,63 @@
+const header = "line,stock,germination,reserve\n"
+
+fn refusal(text: Str) -> Text {
+  _ = parse(text) catch e { return "{e}" }
+  "accepted"
+}
+
+test "reads a spreadsheet's export, with its own column order, extra columns and empty rows" {
+  text = "\u{feff}Reserve, Line ,Site,Germination,Stock\r\n"
+    + "50,\"Ridge, north\",upper,85%,400\r\n,,,,\r\n\r\n 0 , B ,, .5 , 7 \r\n"
+  expect parse(text) == [
+    Line { name: "Ridge, north", stock: 400, rate: 0.85, reserve: 50 },
+    Line { name: "B", stock: 7, rate: 0.5, reserve: 0 },
+  ]
+}
+
+expect parse(header).is_empty()
+
+test "any line reads back as it was written" (stock: Seeds, rate: Rate, reserve: Seeds) {
+  written = each("{rate}", "{Percentage.units(rate.units)}%")
+  expect parse("{header}A,{stock},{written},{reserve}")
+    == [Line { name: "A", stock, rate, reserve }]
+}
+
+test "a count that isn't a whole number of seeds is refused, even if it's blank" {
+  cell = each("", "-1", "2.5", "many", "9223372036854775808")
+  expect parse("{header}A,{cell},1,0") fails Problem.bad_cell(2, :stock, _)
+  expect parse("{header}A,9,1,{cell}") fails Problem.bad_cell(2, :reserve, _)
+}
+
+test "a rate that's out of range, or would have to be rounded, is refused" {
+  cell = each("", "%", "85", "1.000001", "-0.1", "101%", "0.0000001", "0.00001%", "NaN")
+  expect parse("{header}A,9,{cell},0") fails Problem.bad_cell(2, :germination, _)
+}
+
+test "a line that's listed twice is refused" {
+  expect refusal("{header}A,9,1,5\n\nB,9,1,5\n A ,9,1,5")
+    == `row 5: line "A" is already listed in row 2`
+}
+
+test "a refusal says where the mistake is" {
+  expect refusal("") == `the header has no column called "line"`
+  expect refusal("line,stock,germination\n") == `the header has no column called "reserve"`
+  expect refusal("{header},9,1,0") == `row 2: line should be a name, but is ""`
+  expect refusal("{header}A,9,1,0\nB,x,1,0")
+    == `row 3: stock should be a whole number of seeds, 0 or more, but is "x"`
+}
+
+test "a repeated column, or a row that a stray comma has shifted, is refused" {
+  expect parse("line,stock,germination,reserve,Stock\n") fails csv.ParseError {
+    kind: :duplicate_column,
+    ..,
+  }
+
+  expect parse("{header}A,1,000,0.5,10") fails csv.ParseError { line: 2, kind: :wrong_cell_count }
+}
+
+test "damaged text is read or refused, and never panics" (position: u16, byte: u8?) {
+  var bytes = concat([header, "\"A, b\",400,85%,50\r\nB,7,0.5,0\n"])
+  at = Int(position) % bytes.size
+  if byte is some(other) { bytes[at] = other } else { bytes.truncate(at) }
+  _ = refusal(bytes.utf8_lossy())
+}
