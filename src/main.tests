@@ -1,0 +1,56 @@
+// These tests run the real main on a simulated machine.
+import server/scenarios { CommandResult, run_command }
+
+const lines_csv = "line,stock,germination,reserve\nA,30,1,10\nB,30,0.5,10\n"
+
+fn with_tool(scene: fn()) {
+  scenarios.run(main, autostart: false, files: [("lines.csv", lines_csv)], scene)
+}
+
+fn refused(message: Str) -> CommandResult {
+  CommandResult { exit_code: 2, stderr: "seed-draw: {message}\n" }
+}
+
+test "plans from a file or from standard input" with scenarios {
+  stdout = """
+    Line  Stock  Reserve  Germination  Draw  Left  Expected plants  Note
+    A        30       10          1.0    14    16             14.0
+    B        30       10          0.5    20    10             10.0  no more to spare
+
+    The minimum of 24 is reached: draw 34 seeds, and expect 24 plants.
+
+    """
+  with_tool(() => {
+    expect run_command("--minimum 24 lines.csv") == CommandResult { stdout }
+    expect run_command("-m 24", input: lines_csv) == CommandResult { stdout }
+    expect run_command("-m 24 -", input: lines_csv) == CommandResult { stdout }
+  })
+}
+
+test "exits with 1 if the minimum is out of reach" with scenarios {
+  stdout = """
+    Line  Stock  Reserve  Germination  Draw  Left  Expected plants  Note
+    A        30       10          1.0    20    10             20.0  no more to spare
+    B        30       10          0.5    20    10             10.0  no more to spare
+
+    The minimum of 31 is OUT OF REACH.
+    The most that can be expected is 30 plants, by drawing 40 seeds.
+
+    """
+  with_tool(() => {
+    expect run_command("-m 31 lines.csv") == CommandResult { exit_code: 1, stdout }
+  })
+}
+
+test "a mistake exits with 2, and prints no plan" with scenarios {
+  with_tool(() => {
+    expect run_command("lines.csv") == refused("--minimum is needed (see --help)")
+    expect run_command("-m -1 lines.csv")
+      == refused("--minimum must be 0 to 1000000000000 (see --help)")
+    expect run_command("-m 1 absent.csv") == refused(`"absent.csv": no such file or folder`)
+    expect run_command("-m 1", input: "{lines_csv}A,30,1,10\n")
+      == refused(`row 4: line "A" is already listed in row 2`)
+    expect run_command("-m 1", input: "{lines_csv}C,30\n")
+      == refused("a row has a different number of cells than the header, on line 4")
+  })
+}

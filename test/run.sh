@@ -1,0 +1,29 @@
+#!/bin/sh
+# Runs the built program, $PROGRAM, on a large sheet, and on what a simulated machine can't show.
+set -eu
+
+# The columns of the plan are line, stock, reserve, germination, draw and left.
+awk 'BEGIN {
+  print "line,stock,germination,reserve"
+  for (i = 0; i < 200000; i++) printf "L%d,%d,0.%03d,1000\n", i, (i * 7919) % 100000000, i % 1000
+}' > large.csv
+"$PROGRAM" --minimum 1000000000000 large.csv > plan
+tail -n 1 plan | grep -q '^The minimum of 1,000,000,000,000 is reached'
+awk '/^L[0-9]/ {
+  rows++
+  thousandths += $5 * substr($4, 3)
+  if ($5 > 0 && ($2 - $5 < $3 || $4 == 0)) wrong++
+}
+END { exit !(rows == 200000 && !wrong && thousandths >= 1e15 && thousandths < 1e15 + 1000) }' plan
+
+code=0
+printf '\377' | "$PROGRAM" --minimum 1 2> err || code=$?
+[ "$code" = 2 ]
+grep -q "isn't UTF-8" err
+
+if [ -w /dev/full ]; then
+  code=0
+  echo line,stock,germination,reserve | "$PROGRAM" --minimum 0 > /dev/full 2> err || code=$?
+  [ "$code" = 3 ]
+  grep -q 'the output is incomplete' err
+fi
