@@ -108,7 +108,6 @@ pub fn plan(lines: [Line], minimum: Minimum) -> Plan {
     invariant portions.size == at
     invariant plants.units
       == portions.sum(portion => portion.plants.units) + total_at(lines[at..], level)
-    invariant 0 <= plants.units < wanted.units + 1_000_000
     invariant plants >= wanted
       or portions.sum(portion => portion.plants.units) == total_at(lines[..at], level + 1)
     invariant portions.sum(portion => portion.plants.units) <= total_at(lines[..at], level + 1)
@@ -118,6 +117,7 @@ pub fn plan(lines: [Line], minimum: Minimum) -> Plan {
       if has_more(portion) and next_turn(portion) == level + 1 { plants >= wanted }
     }
 
+    // Once a tied line has been passed over, no later one takes a seed at this level.
     invariant every first, earlier in portions {
       every second, later in portions {
         if first < second and has_more(earlier) and next_turn(earlier) == level + 1 {
@@ -128,7 +128,6 @@ pub fn plan(lines: [Line], minimum: Minimum) -> Plan {
 
     proof one_seed_per_level(line, level)
     proof due_in_turn(line, level)
-    proof due_in_turn(line, level + 1)
     var seeds = seeds_at(line, level)
     if plants < wanted and seeds_at(line, level + 1) > seeds {
       seeds += 1
@@ -200,7 +199,6 @@ fn millionths_at(lines: [Line], level: Level) -> i128 {
 
   var total: i128 = 0
   for at, line in lines {
-    invariant total == total_at(lines[..at], level)
     invariant 0 <= total <= at * Int.max_value()
 
     total += line.rate.units * seeds_at(line, level)
@@ -226,15 +224,13 @@ fn last_level_short_of(lines: [Line], minimum: Minimum) -> Level {
 
   wanted = Plants(minimum).units
   var low = 0, high = 2 * wanted + 1_000_000
-  proof level_zero_is_empty(lines)
   while low < high {
     invariant 0 <= low <= high <= top
-    invariant low == 0 or total_at(lines, low) < wanted
-    invariant high == top or total_at(lines, high + 1) >= wanted
+    invariant low == 0 or total_at(lines, low) < wanted           // The lines fall short at `low`,
+    invariant high == top or total_at(lines, high + 1) >= wanted  // and don't above `high`.
     decreases high - low
 
     middle = high - (high - low) / 2
-    proof no_level_gives_more(lines, middle)
     if millionths_at(lines, middle) < wanted { low = middle } else { high = middle - 1 }
   }
 

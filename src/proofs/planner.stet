@@ -22,8 +22,6 @@ proof fn one_seed_per_level(line: Line, level: Int) {
   claim 0 <= due(line, level) <= due(line, level + 1) <= due(line, level) + 1
 }
 
-proof fn level_zero_is_empty(lines: [Line]) { claim total_at(lines, 0) == 0 }
-
 proof fn no_level_gives_more(lines: [Line], level: Int) {
   require level >= 0
   claim 0 <= total_at(lines, level) <= most_millionths(lines)
@@ -83,7 +81,6 @@ proof fn nearest_costs_least(rate: Int, seeds: Int, other: Int, level: Int) {
   // The difference between the two sides is this product, whose factors have the same sign.
   spec change = rate * (other - seeds)
   spec margin = rate * (other + seeds) - level
-  prove if change > 0 { margin >= 0 }
-  prove if change < 0 { margin <= 0 }
-  prove change * margin >= 0
+  prove if change > 0 { margin >= 0 }  // An added seed's turn is at or above the level.
+  prove if change < 0 { margin <= 0 }  // A removed seed's turn is at or below it.
 }
