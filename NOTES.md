@@ -16,5 +16,13 @@
 4. If they can't, I'm told so, along with the most plants that could be expected.
 5. Expected plants are spread as evenly as stocks allow: no other draw that expects at least as many
    plants has a smaller sum of squares of expected plants per line.
-6. A poorer sprouter never gets fewer seeds than a better one, unless it has run out.
+6. A poorer sprouter never gets fewer seeds than a better one, unless it has run out or can't sprout.
 7. A sheet that's mistyped, or lists a line twice, is refused. It's never guessed at.
+
+## Other rules
+- With a minimum that's small beside the number of lines, a line that could sprout may get no seed.
+- A blank cell is refused, even for a reserve. Write 0 for none.
+- A rate with too many decimal places is refused, and never rounded.
+- Spaces around a cell are dropped, and empty rows are skipped.
+- Names are otherwise compared exactly, so `A1` and `a1` are different lines.
+- A sheet with a header and no lines is valid, and can give no plants.
