@@ -34,7 +34,7 @@ fn main() -> u8 {
   options = cli.read<Options>("seed-draw") catch e { return cli.report(e) }
   lines = read_lines(options.file) catch e { return complain(2, "{e}") }
   plan = planner.plan(lines, options.minimum)
-  io.write_stdout(report.render(plan, options.minimum)) catch e {
+  io.write_stdout(report.render(plan)) catch e {
     return complain(3, "the output is incomplete: {e}")
   }
 

@@ -25,15 +25,36 @@ pub data Line { name: Text, stock: Seeds, rate: Rate, reserve: Seeds }
 // What's drawn from one line, and the plants that are expected from it.
 pub data Portion { line: Line, seeds: Seeds, plants: Plants }
 
-// There's a portion for every line, in the order given. `plants` is their total.
-pub data Draw { portions: List<Portion>, plants: Plants }
+// There's a portion for every line, in the order given. `plants` is their total, and `minimum` is
+// what was asked for. Only this module can make or change a draw, so a report can rely on it.
+pub type Draw {
+  pub readonly minimum: Minimum,
+  pub readonly portions: List<Portion>,
+  pub readonly plants: Plants,
+}
+  // Its figures add up.
+  claim @plants.units == @portions.sum(portion => portion.plants.units)
+  claim every portion in @portions {
+    portion.plants.units == portion.line.rate.units * portion.seeds
+  }
+
+  // No seed comes out of a reserve, or from a line that can't sprout.
+  claim every portion in @portions {
+    portion.seeds == 0
+      or (portion.line.stock - portion.seeds >= portion.line.reserve and portion.line.rate > 0)
+  }
 
 // If the minimum is out of reach, the draw is the one that expects the most plants.
-pub type Plan = reached(Draw) | out_of_reach(Draw)
+pub type Plan = reached(FullDraw) | out_of_reach(ShortDraw)
+
+// These keep a draw from being passed off as the other case of a Plan.
+pub type FullDraw = Draw where it.plants >= Plants(it.minimum)
+pub type ShortDraw = Draw where it.plants < Plants(it.minimum)
 
 pub fn Plan.draw(self) -> read Draw {
   match self {
-    :reached(draw) | :out_of_reach(draw) => draw
+    :reached(draw) => draw
+    :out_of_reach(draw) => draw
   }
 }
 
@@ -51,20 +72,10 @@ pub fn plan(lines: [Line], minimum: Minimum) -> Plan {
   spec portions_drawn = result.draw().portions
   spec expected = result.draw().plants.units
 
-  // The draw is about the lines that were given, and its figures add up.
+  // The draw is about the lines and the minimum that were given. Draw has more claims.
+  claim result.draw().minimum == minimum
   claim portions_drawn.size == lines.size
   claim every at, portion in portions_drawn { portion.line == lines[at] }
-  claim every portion in portions_drawn {
-    portion.plants.units == portion.line.rate.units * portion.seeds
-  }
-
-  claim expected == portions_drawn.sum(portion => portion.plants.units)
-
-  // No seed comes out of a reserve, or from a line that can't sprout.
-  claim every portion in portions_drawn {
-    portion.seeds == 0
-      or (portion.line.stock - portion.seeds >= portion.line.reserve and portion.line.rate > 0)
-  }
 
   // The minimum is reached whenever it can be, and is passed by less than one plant.
   claim (result is :reached(_)) == (most_millionths(lines) >= minimum * 1_000_000)
@@ -106,6 +117,7 @@ pub fn plan(lines: [Line], minimum: Minimum) -> Plan {
   // long as plants are missing.
   for at, line in lines {
     invariant portions.size == at
+    invariant plants < wanted + 1  // The last seed was added while plants were missing.
     invariant plants.units
       == portions.sum(portion => portion.plants.units) + total_at(lines[at..], level)
     invariant plants >= wanted
@@ -147,7 +159,7 @@ pub fn plan(lines: [Line], minimum: Minimum) -> Plan {
     nearest_is_most_even(lines, portions, other, level + 1)
   }
 
-  draw = Draw { portions, plants }
+  draw = Draw { minimum, portions, plants }
   if plants >= wanted { :reached(draw) } else { :out_of_reach(draw) }
 }
 

@@ -40,8 +40,8 @@ test "a minimum that takes every spare seed is reached, and one more is out of r
 
 test "a minimum of zero draws nothing, and no lines give no plants" {
   expect plan([line_of(9, 0.000001), line_of(9, 1)], 0).seeds() == [0, 0]
-  expect plan([], 0) == :reached(Draw { portions: [], plants: 0 })
-  expect plan([], 1) == :out_of_reach(Draw { portions: [], plants: 0 })
+  expect plan([], 0) == :reached(Draw { minimum: 0, portions: [], plants: 0 })
+  expect plan([], 1) == :out_of_reach(Draw { minimum: 1, portions: [], plants: 0 })
 }
 
 test "the largest numbers don't overflow" {
@@ -84,4 +84,9 @@ test "matches the model with any rates" (rows: List<(Few, Rate, Few)>, minimum: 
 test "matches the model with rates that often tie" (rows: List<(Few, Tenths)>, minimum: Few) {
   lines = rows.map(((stock, tenths)) => line_of(stock, Plants.units(tenths * 100_000), 3))
   expect_same_as_model(lines, minimum)
+}
+
+test "a plan keeps the minimum that it was made for" {
+  minimum = each(0, 9, 10)
+  expect plan([line_of(9, 1)], minimum).draw().minimum == minimum
 }

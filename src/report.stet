@@ -4,9 +4,7 @@ import unicode
 import ./planner { Plan, Plants, Portion }
 
 // Returns a table with a row for each line, and then says whether the minimum was reached.
-pub fn render(plan: Plan, minimum: planner.Minimum) -> Text {
-  "{table_of(plan.draw().portions)}\n{verdict(plan, minimum)}\n"
-}
+pub fn render(plan: Plan) -> Text { "{table_of(plan.draw().portions)}\n{verdict(plan)}\n" }
 
 fn table_of(portions: [Portion]) -> Text {
   // Expected plants are multiples of the rates, so these places show every figure exactly.
@@ -41,8 +39,8 @@ fn note(portion: Portion) -> Str {
   ""
 }
 
-fn verdict(plan: Plan, minimum: planner.Minimum) -> Text {
-  wanted = minimum.with_commas()
+fn verdict(plan: Plan) -> Text {
+  wanted = plan.draw().minimum.with_commas()
   plants = plan.draw().plants
   noun = if plants == 1 { "plant" } else { "plants" }
   expected = "{shortest(plants).with_commas()} {noun}"

@@ -1,7 +1,7 @@
 import ./planner { Line }
 
 fn report_for(lines: [Line], minimum: planner.Minimum) -> Text {
-  render(planner.plan(lines, minimum), minimum)
+  render(planner.plan(lines, minimum))
 }
 
 test "each line has a row, which says why if it can't give more" {
@@ -51,7 +51,7 @@ test "the table's figures are exactly the plan's" (
 ) {
   lines = rows.map(((stock, rate, reserve)) => Line { name: "A", stock, rate, reserve })
   plan = planner.plan(lines, minimum)
-  report = render(plan, minimum)
+  report = render(plan)
   printed = report.lines()
   for at, portion in plan.draw().portions {
     cells = printed[at + 1].words().list()
