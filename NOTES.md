@@ -17,7 +17,8 @@
 5. Expected plants are spread as evenly as stocks allow: no other draw that expects at least as many
    plants has a smaller sum of squares of expected plants per line.
 6. A poorer sprouter never gets fewer seeds than a better one, unless it has run out or can't sprout.
-7. A sheet that's mistyped, or lists a line twice, is refused. It's never guessed at.
+7. A sheet that's mistyped, or lists a line twice, is refused. It's never guessed at. The library
+   refuses a list that has a line twice, too.
 
 ## Other rules
 - With a minimum that's small beside the number of lines, a line that could sprout may get no seed.

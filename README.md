@@ -61,8 +61,8 @@ match planner.plan(lines, 90) {
 ```
 
 That prints `ridge: 50 seeds` and `creek: 100 seeds`. `sheet.parse` reads lines from CSV text, and
-`report.render` writes the command's report. `plan` treats each entry as a separate stock, so if you
-build the list yourself, list each line once.
+`report.render` writes the command's report. `plan` fails with `RepeatedLine` if two lines have the
+same name.
 
 ## How the draw is chosen
 

@@ -19,7 +19,7 @@ pub const max_minimum = 1_000_000_000_000
 
 pub type Minimum = Int where 0 <= it <= max_minimum
 
-// The seed of one mother plant. The planner doesn't look at the name, so list each line only once.
+// The seed of one mother plant. Its name is what tells it from the others.
 pub data Line { name: Text, stock: Seeds, rate: Rate, reserve: Seeds }
 
 // What's drawn from one line, and the plants that are expected from it.
@@ -63,51 +63,83 @@ pub fn Line.usable_seeds(self) -> Seeds {
   if @rate == 0 { 0 } else { max(@stock - @reserve, 0) }
 }
 
+// Two entries in a list of lines have this name.
+pub data RepeatedLine { name: Text }
+
+RepeatedLine is Shown {
+  fn text(self) -> Text { "line \"{@name}\" is listed more than once" }
+}
+
 // Returns the most even draw that reaches `minimum` expected plants. Where lines tie for a seed,
-// the one that's listed first gives it.
+// the one that's listed first gives it. Fails with `RepeatedLine` if a line is listed twice, since
+// its spare seeds could then be drawn twice, out of its reserve.
 pub fn plan(lines: [Line], minimum: Minimum) -> Plan {
   claim never panics
   claim terminates
+
+  claim succeeds == lists_each_once(lines)
 
   spec portions_drawn = result.draw().portions
   spec expected = result.draw().plants.units
 
   // The draw is about the lines and the minimum that were given. Draw has more claims.
-  claim result.draw().minimum == minimum
-  claim portions_drawn.size == lines.size
-  claim every at, portion in portions_drawn { portion.line == lines[at] }
+  claim if succeeds {
+    result.draw().minimum == minimum
+      and portions_drawn.size == lines.size
+      and every at, portion in portions_drawn { portion.line == lines[at] }
+  }
+
+  // A curator who takes all that the draw lists under a line's name leaves its reserve whole.
+  claim if succeeds {
+    every line in lines {
+      seeds_under(line.name, portions_drawn) <= max(line.stock - line.reserve, 0)
+    }
+  }
 
   // The minimum is reached whenever it can be, and is passed by less than one plant.
-  claim (result is :reached(_)) == (most_millionths(lines) >= minimum * 1_000_000)
-  claim if result is :reached(_) {
-    minimum * 1_000_000 <= expected < (minimum + 1) * 1_000_000
-  } else {
-    expected == most_millionths(lines)
+  claim if succeeds {
+    (result is :reached(_)) == (most_millionths(lines) >= minimum * 1_000_000)
+  }
+
+  claim if succeeds {
+    if result is :reached(_) {
+      minimum * 1_000_000 <= expected < (minimum + 1) * 1_000_000
+    } else {
+      expected == most_millionths(lines)
+    }
   }
 
   // No other draw that keeps the reserves and expects as many plants is more even.
-  claim every other: List<Portion> {
-    if is_possible(other, lines) and other.sum(portion => portion.plants.units) >= expected {
-      unevenness(other) >= unevenness(portions_drawn)
+  claim if succeeds {
+    every other: List<Portion> {
+      if is_possible(other, lines) and other.sum(portion => portion.plants.units) >= expected {
+        unevenness(other) >= unevenness(portions_drawn)
+      }
     }
   }
 
   // Seeds are drawn in turn, which settles ties.
-  claim every at, portion in portions_drawn {
-    every other_at, other in portions_drawn {
-      if portion.seeds > 0 and has_more(other) {
-        last_turn(portion) < next_turn(other)
-          or (last_turn(portion) == next_turn(other) and at < other_at)
+  claim if succeeds {
+    every at, portion in portions_drawn {
+      every other_at, other in portions_drawn {
+        if portion.seeds > 0 and has_more(other) {
+          last_turn(portion) < next_turn(other)
+            or (last_turn(portion) == next_turn(other) and at < other_at)
+        }
       }
     }
   }
 
   // A poorer sprouter never gets fewer seeds than a better one, unless it has run out.
-  claim every poorer in portions_drawn {
-    every better in portions_drawn {
-      if poorer.line.rate < better.line.rate and has_more(poorer) { poorer.seeds >= better.seeds }
+  claim if succeeds {
+    every poorer in portions_drawn {
+      every better in portions_drawn {
+        if poorer.line.rate < better.line.rate and has_more(poorer) { poorer.seeds >= better.seeds }
+      }
     }
   }
+
+  refuse_repeats(lines)
 
   wanted = Plants(minimum)
   level = last_level_short_of(lines, minimum)
@@ -159,8 +191,41 @@ pub fn plan(lines: [Line], minimum: Minimum) -> Plan {
     nearest_is_most_even(lines, portions, other, level + 1)
   }
 
+  prove every at, line in lines { seeds_under(line.name, portions) == portions[at].seeds } by {
+    only_portion_of_its_name(portions, at)
+  }
+
   draw = Draw { minimum, portions, plants }
   if plants >= wanted { :reached(draw) } else { :out_of_reach(draw) }
+}
+
+fn refuse_repeats(lines: [Line]) {
+  claim succeeds == lists_each_once(lines)
+  claim if fails RepeatedLine { name } { lines.count(line => line.name == name) >= 2 }
+
+  var names = Set<Str>()
+  names.reserve(lines.size)
+  for at, line in lines {
+    invariant lists_each_once(lines[..at])
+    invariant every earlier in lines[..at] { names.has(earlier.name) }
+    invariant every name in names {
+      any earlier in lines[..at] { earlier.name == name }
+    }
+
+    if not names.add(line.name) { fail RepeatedLine { name: line.name } }
+  }
+}
+
+// Whether no two of the lines have the same name.
+pub spec fn lists_each_once(lines: [Line]) -> Bool {
+  every at, line in lines {
+    every other_at, other in lines { at == other_at or line.name != other.name }
+  }
+}
+
+// All the seeds that these portions take from the line with this name.
+pub spec fn seeds_under(name: Str, portions: [Portion]) -> Int {
+  portions.sum(portion => if portion.line.name == name { portion.seeds } else { 0 })
 }
 
 // The plants that could be expected from every seed above the reserves, in millionths.

@@ -49,7 +49,11 @@ test "the table's figures are exactly the plan's" (
   rows: List<(planner.Seeds, planner.Rate, planner.Seeds)>,
   minimum: planner.Minimum,
 ) {
-  lines = rows.map(((stock, rate, reserve)) => Line { name: "A", stock, rate, reserve })
+  var lines = List<Line>()
+  for at, (stock, rate, reserve) in rows {
+    lines.push(Line { name: "L{at}", stock, rate, reserve })
+  }
+
   plan = planner.plan(lines, minimum)
   report = render(plan)
   printed = report.lines()

@@ -84,3 +84,17 @@ proof fn nearest_costs_least(rate: Int, seeds: Int, other: Int, level: Int) {
   prove if change > 0 { margin >= 0 }  // An added seed's turn is at or above the level.
   prove if change < 0 { margin <= 0 }  // A removed seed's turn is at or below it.
 }
+
+proof fn only_portion_of_its_name(portions: [Portion], at: Int) {
+  require 0 <= at < portions.size
+  require every other_at, other in portions {
+    other_at == at or other.line.name != portions[at].line.name
+  }
+
+  spec name = portions[at].line.name
+
+  claim seeds_under(name, portions) == portions[at].seeds
+
+  prove seeds_under(name, portions[..at]) == 0
+  prove seeds_under(name, portions[at + 1..]) == 0
+}
