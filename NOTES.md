@@ -24,6 +24,8 @@
 - With a minimum that's small beside the number of lines, a line that could sprout may get no seed.
 - A blank cell is refused, even for a reserve. Write 0 for none.
 - A rate with too many decimal places is refused, and never rounded.
-- Spaces around a cell are dropped, and empty rows are skipped.
+- Spaces around a cell are dropped, and empty rows are skipped, even above the header.
+- A row with more or fewer cells than the header is refused. So is a header that has one of the four
+  columns twice.
 - Names are otherwise compared exactly, so `A1` and `a1` are different lines.
 - A sheet with a header and no lines is valid, and can give no plants.

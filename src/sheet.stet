@@ -33,17 +33,14 @@ table expected_in(column: Column) -> Str {
 
 // Returns the lines in the order listed, or fails with a `Problem` or a `csv.ParseError`.
 pub fn parse(text: Str) -> List<Line> {
-  var reader = csv.named_reader(text, ',')
-  reader.rename_columns(name => unicode.trim(name).lower_ascii())
-  if Column.all.first_where(column => not reader.names.has(column.name)) is some(column) {
-    fail Problem.missing_column(column)
-  }
+  // csv.named_reader would refuse an empty row that's short, or two other columns of one name.
+  var reader = csv.reader(text, ',')
+  if not next_filled_row(edit reader) { fail Problem.missing_column(:line) }
+  header = parse_header(reader)
 
   var lines = List<Line>(), rows_by_name = Map<Text, Int>()
-  while reader.next() {
-    // Spreadsheets export an empty row as a run of commas.
-    if reader.row.all(cell => cell.is_blank()) { continue }
-    line = parse_row(reader)
+  while next_filled_row(edit reader) {
+    line = parse_row(reader, header)
 
     // If a line were listed twice, its spare seeds could be drawn twice, out of its reserve.
     if rows_by_name.get(line.name) is some(first_row) {
@@ -57,17 +54,55 @@ pub fn parse(text: Str) -> List<Line> {
   lines
 }
 
-fn parse_row(reader: csv.Reader) -> Line {
-  Line {
-    name: parse_cell(reader, :line, parse_name),
-    stock: parse_cell(reader, :stock, parse_seeds),
-    rate: parse_cell(reader, :germination, parse_rate),
-    reserve: parse_cell(reader, :reserve, parse_seeds),
+// Moves on to the next row that isn't empty, or returns false if there's none. Spreadsheets export
+// an empty row as a run of commas.
+fn next_filled_row(edit reader: csv.Reader) -> Bool {
+  while reader.next() {
+    if reader.row.any(cell => not unicode.trim(cell).is_empty()) { return true }
+  }
+
+  false
+}
+
+// How many cells a row has, and which of them holds each Column.
+type Header { width: Size, line: Size, stock: Size, germination: Size, reserve: Size }
+  where line < width and stock < width and germination < width and reserve < width
+
+fn parse_header(reader: csv.Reader) -> Header {
+  names = reader.row.map(name => unicode.trim(name).lower_ascii())
+  if Column.all.any(column => names.count(name => name == column.name) > 1) {
+    fail csv.ParseError { line: reader.line, kind: :duplicate_column }
+  }
+
+  Header {
+    width: names.size,
+    line: position_of(:line, names),
+    stock: position_of(:stock, names),
+    germination: position_of(:germination, names),
+    reserve: position_of(:reserve, names),
   }
 }
 
-fn parse_cell<T: Owned>(reader: csv.Reader, column: Column, parser: fn(Str) -> T?) -> T {
-  cell = unicode.trim(reader.get(column.name) else panic("the header was checked"))
+fn position_of(column: Column, names: [Text]) -> Size {
+  names.find_where(name => name == column.name) else fail Problem.missing_column(column)
+}
+
+fn parse_row(reader: csv.Reader, header: Header) -> Line {
+  // A stray comma would shift the cells after it into the wrong columns.
+  if reader.row.size != header.width {
+    fail csv.ParseError { line: reader.line, kind: :wrong_cell_count }
+  }
+
+  Line {
+    name: parse_cell(reader, :line, header.line, parse_name),
+    stock: parse_cell(reader, :stock, header.stock, parse_seeds),
+    rate: parse_cell(reader, :germination, header.germination, parse_rate),
+    reserve: parse_cell(reader, :reserve, header.reserve, parse_seeds),
+  }
+}
+
+fn parse_cell<T: Owned>(reader: csv.Reader, column: Column, at: Size, parser: fn(Str) -> T?) -> T {
+  cell = unicode.trim(reader.row[at])
   parser(cell) else fail Problem.bad_cell(reader.row_number, column, cell)
 }
 

@@ -61,3 +61,21 @@ test "damaged text is read or refused, and never panics" (position: u16, byte: u
   if byte is some(other) { bytes[at] = other } else { bytes.truncate(at) }
   _ = refusal(bytes.utf8_lossy())
 }
+
+test "an empty row is skipped, wherever it is and however many cells it has" {
+  empty = each("  ", ",", ",,,", ", ,,,,", "\u{a0},\t")
+  expect parse("{empty}\n{header}{empty}\nA,9,1,5\n{empty}")
+    == [Line { name: "A", stock: 9, rate: 1, reserve: 5 }]
+}
+
+test "other columns are ignored, even if two of them have the same name" {
+  expect parse("Note,line,stock,germination,reserve,note\nx,A,9,1,5,y")
+    == [Line { name: "A", stock: 9, rate: 1, reserve: 5 }]
+}
+
+test "a row with too few cells is refused, even if it lacks only an ignored one" {
+  expect parse("line,stock,germination,reserve,site\nA,9,1,5") fails csv.ParseError {
+    line: 2,
+    kind: :wrong_cell_count,
+  }
+}
