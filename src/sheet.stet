@@ -33,6 +33,9 @@ table expected_in(column: Column) -> Str {
 
 // Returns the lines in the order listed, or fails with a `Problem` or a `csv.ParseError`.
 pub fn parse(text: Str) -> List<Line> {
+  claim never panics
+  claim if succeeds { planner.lists_each_once(result) }
+
   // csv.named_reader would refuse an empty row that's short, or two other columns of one name.
   var reader = csv.reader(text, ',')
   if not next_filled_row(edit reader) { fail Problem.missing_column(:line) }
@@ -40,6 +43,9 @@ pub fn parse(text: Str) -> List<Line> {
 
   var lines = List<Line>(), rows_by_name = Map<Text, Int>()
   while next_filled_row(edit reader) {
+    invariant planner.lists_each_once(lines)
+    invariant every earlier in lines { rows_by_name.has(earlier.name) }
+
     line = parse_row(reader, header)
 
     // If a line were listed twice, its spare seeds could be drawn twice, out of its reserve.
@@ -110,12 +116,30 @@ fn parse_name(cell: Str) -> Text? {
   if cell.is_empty() { none } else { cell }
 }
 
-fn parse_seeds(cell: Str) -> Seeds? { Seeds.of(try cell.to_int()) }
+fn parse_seeds(cell: Str) -> Seeds? {
+  claim if result is some(seeds) { parsed_int(cell) == seeds }
+  claim if cell.to_int() is some(number) and number >= 0 { result is not none }
+
+  Seeds.of(try cell.to_int())
+}
 
 // With two places fewer than a Rate, it counts in the same units.
 type Percentage = Decimal(4)
 
 fn parse_rate(cell: Str) -> Rate? {
+  // A rate is exactly the number that's written, and any that's in range is accepted.
+  claim if cell.strip_suffix("%") is some(number) {
+    if Percentage.read(unicode.trim(number)) is some(written) and 0 <= written <= 100 {
+      result is some(rate) and rate.units * 100 * 10_000 == written.units * 1_000_000
+    } else {
+      result is none
+    }
+  } else if Plants.read(cell) is some(written) and 0 <= written <= 1 {
+    result == written
+  } else {
+    result is none
+  }
+
   if cell.strip_suffix("%") is some(number) {
     percentage = try Percentage.read(unicode.trim(number))
     return Rate.of(Plants.units(percentage.units))

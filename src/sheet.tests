@@ -1,3 +1,5 @@
+import random
+
 const header = "line,stock,germination,reserve\n"
 
 fn refusal(text: Str) -> Text {
@@ -77,5 +79,59 @@ test "a row with too few cells is refused, even if it lacks only an ignored one"
   expect parse("line,stock,germination,reserve,site\nA,9,1,5") fails csv.ParseError {
     line: 2,
     kind: :wrong_cell_count,
+  }
+}
+
+test "names are compared exactly, once the spaces around them are dropped" {
+  expect parse("{header}A1,9,1,5\na1,9,1,5\nA 1,9,1,5").map(line => line.name)
+    == ["A1", "a1", "A 1"]
+  expect parse("{header}A1,9,1,5\n\"\u{a0}A1\t\",0,0,0") fails Problem.repeated_name(3, 2, "A1")
+}
+
+// A row of a generated sheet. With so few names, a line is often listed twice.
+type Name = Int where 0 <= it <= 11
+type Style = plain | padded | quoted
+type Row = entry(Name, Seeds, Rate, Seeds, Style) | empty
+type Rows = List<Row> where it.size <= 8
+
+// Writes cells that are given as line, stock, germination, reserve and one other, in this order.
+fn row_text(cells: List<Text>, order: [Int], style: Style) -> Text {
+  written: List<Text> = order.map(at => match style {
+    :plain => cells[at]
+    :padded => " {cells[at]}\t"
+    :quoted => "\"{cells[at]}\""
+  })
+
+  "{written.join(",")}\n"
+}
+
+test "any sheet gives just its lines, in order, or is refused at its first repeated name" (
+  rows: Rows,
+  seed: u64,
+  header_style: Style,
+) {
+  var order: List<Int> = [0, 1, 2, 3, 4], rng = random.new(seed)
+  rng.shuffle(edit order)
+  var text = row_text(["Line", "STOCK", "germination", "Reserve", "Site"], order, header_style)
+  var listed = List<(Int, Line)>(), repeat: Problem? = none
+  for at, row in rows {
+    :entry(number, stock, rate, reserve, style) = row else {
+      text.add(",,,,\n")
+      continue
+    }
+
+    name = "L{number}"
+    text.add(row_text([name, "{stock}", "{rate}", "{reserve}", "7"], order, style))
+    if repeat is none and listed.first_where(((_, line)) => line.name == name) is some(first) {
+      repeat = :repeated_name(at + 2, first.0, name)
+    }
+
+    listed.push((at + 2, Line { name, stock, rate, reserve }))
+  }
+
+  if repeat is some(problem) {
+    expect refusal(text) == "{problem}"
+  } else {
+    expect parse(text) == listed.map(((_, line)) => line)
   }
 }
