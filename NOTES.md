@@ -19,8 +19,12 @@
 6. A poorer sprouter never gets fewer seeds than a better one, unless it has run out or can't sprout.
 7. A sheet that's mistyped, or lists a line twice, is refused. It's never guessed at. The library
    refuses a list that has a line twice, too.
+8. What's printed is the plan. In each row, Draw and Left add up to Stock, and the note is true. The
+   verdict's totals are those of the rows, and it says "reached" only if they reach my minimum.
 
 ## Other rules
+- A row has one note at most. "can't sprout" comes before "already below reserve" or "no more to
+  spare".
 - With a minimum that's small beside the number of lines, a line that could sprout may get no seed.
 - A blank cell is refused, even for a reserve. Write 0 for none.
 - A rate with too many decimal places is refused, and never rounded.

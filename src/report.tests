@@ -64,3 +64,91 @@ test "the table's figures are exactly the plan's" (
     expect Plants.read(cells[6]) == portion.plants
   }
 }
+
+// The checks below read a report as a curator would, and share no code with `render`.
+
+// Checks a row against its line, and returns the seeds that it says to draw.
+fn check_row(row: Str, line: Line) -> Int {
+  cells = row.words().list()
+  expect cells[0] == line.name
+  expect cells[1] == "{line.stock}"
+  expect cells[2] == "{line.reserve}"
+  expect Plants.read(cells[3]) == line.rate
+
+  drawn = cells[4].to_int() else panic("Draw isn't a number")
+  left = cells[5].to_int() else panic("Left isn't a number")
+  expect drawn >= 0 and drawn + left == line.stock
+  expect left >= min(line.reserve, line.stock)
+  expect Plants.read(cells[6]) == line.rate * drawn
+
+  remark = cells[7..].join(" ")
+  if line.rate == 0 {
+    expect remark == "can't sprout" and drawn == 0
+  } else if left > line.reserve {
+    expect remark == ""
+  } else {
+    expect remark == if left == line.reserve { "no more to spare" } else { "already below reserve" }
+  }
+
+  drawn
+}
+
+// Checks every row, and that the verdict follows from the rows and the minimum.
+fn check_report(rows: [(planner.Seeds, planner.Rate, planner.Seeds)], minimum: planner.Minimum) {
+  var lines = List<Line>()
+  for at, (stock, rate, reserve) in rows {
+    lines.push(Line { name: "L{at}", stock, rate, reserve })
+  }
+
+  report = report_for(lines, minimum)
+  printed = report.lines()
+  var seeds = 0, plants: Plants = 0
+  for at, line in lines {
+    drawn = check_row(printed[at + 1], line)
+    seeds += drawn
+    plants += line.rate * drawn
+  }
+
+  wanted = minimum.with_commas()
+  drawing = "{seeds.with_commas()} seed{if seeds == 1 { "" } else { "s" }}"
+  figure = plants.text().without_trailing_zeros().with_commas()
+  expected = "{figure} plant{if figure == "1" { "" } else { "s" }}"
+  ending = printed[lines.size + 1..].join("\n")
+  if plants >= Plants(minimum) {
+    expect ending == "\nThe minimum of {wanted} is reached: draw {drawing}, and expect {expected}."
+  } else {
+    expect ending
+      == "\nThe minimum of {wanted} is OUT OF REACH.\n"
+        + "The most that can be expected is {expected}, by drawing {drawing}."
+
+    // If it's out of reach, every row says why its line can't give more.
+    expect printed[1..lines.size + 1].all(row => row.words().count() > 7)
+  }
+}
+
+test "the rows, notes and verdict agree, for any lines" (
+  rows: List<(planner.Seeds, planner.Rate, planner.Seeds)>,
+  minimum: planner.Minimum,
+) {
+  check_report(rows, minimum)
+}
+
+test "the rows, notes and verdict agree, for every pair of lines that are near their reserves" {
+  rates: List<planner.Rate> = [0, 0.000001, 0.25, 0.5, 0.999999, 1]
+  var rows = List<(planner.Seeds, planner.Rate, planner.Seeds)>()
+  for rate in rates {
+    for stock in 1..=4 { rows.push((stock, rate, 2)) }
+  }
+
+  for first in rows {
+    for second in rows {
+      for minimum in 0..=3 { check_report([first, second], minimum) }
+    }
+  }
+}
+
+test "the totals are exact for the largest minimum, in the most seeds that it can take" {
+  most = Int.max_value()
+  check_report([(most, 0.000001, 0), (most, 0.000001, 1)], planner.max_minimum)
+  check_report([(most, 0.999999, 0), (most, 0.000001, most - 1)], planner.max_minimum)
+}
