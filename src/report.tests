@@ -1,4 +1,4 @@
-import ./planner { Line }
+import ./planner { Line, Plants }
 
 fn report_for(lines: [Line], minimum: planner.Minimum) -> Text {
   render(planner.plan(lines, minimum))
