@@ -13,6 +13,17 @@ pub spec fn shows(text: [u8], millionths: Int) -> Bool {
   }
 }
 
+// This many millionths, with commas between the thousands and no zeros at the end of a fraction.
+pub spec fn in_full(millionths: Int) -> [u8] {
+  decimal_with_commas(millionths / 1_000_000) + trimmed_fraction(millionths % 1_000_000, 6)
+}
+
+spec fn trimmed_fraction(digits: Int, places: Int) -> [u8] {
+  if places <= 0 { return [] }
+  if digits % 10 == 0 { return trimmed_fraction(digits / 10, places - 1) }
+  ['.'] + zero_padded(digits, places)
+}
+
 // Whether so many decimal places are enough for the amount.
 pub fn fits(amount: Plants, places: Places) -> Bool { amount.units % last_place(places) == 0 }
 
@@ -22,6 +33,25 @@ pub fn with_places(amount: Plants, places: Places) -> Text {
   claim shows(result, amount.units)
 
   "{amount.units / 1_000_000}{fraction(amount, places)}"
+}
+
+// Writes an amount for a sentence, as in 1,200.5.
+pub fn shortest(amount: Plants) -> Text {
+  proved require amount >= 0
+
+  claim result == in_full(amount.units) by {
+    unfold trimmed_fraction(amount.units % 1_000_000, 6) 7
+  }
+
+  "{(amount.units / 1_000_000).with_commas()}{fraction(amount, fewest_places(amount))}"
+}
+
+fn fewest_places(amount: Plants) -> Places {
+  for places in 0..6 {
+    if fits(amount, places) { return places }
+  }
+
+  6
 }
 
 // Returns the point and the digits after it, or nothing if there are no places.

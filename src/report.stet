@@ -5,7 +5,12 @@ import ./figures { Places }
 import ./planner { Draw, Plan, Portion }
 
 // Returns a table with a row for each line, and then says whether the minimum was reached.
-pub fn render(plan: Plan) -> Text { "{table_of(plan.draw())}\n{verdict(plan)}\n" }
+pub fn render(plan: Plan) -> Text {
+  claim never panics
+  claim result == table_of(plan.draw()) + "\n" + verdict_on(plan.draw()) + "\n"
+
+  "{table_of(plan.draw())}\n{verdict(plan)}\n"
+}
 
 fn table_of(draw: Draw) -> Text {
   rows = rows_of(draw)
@@ -111,11 +116,34 @@ fn note(portion: Portion) -> Str {
   ""
 }
 
+// The verdict that follows from a draw's rows and its minimum. It takes neither the plan's case
+// nor its total on trust.
+spec fn verdict_on(draw: Draw) -> [u8] {
+  seeds = draw.portions.sum(portion => portion.seeds)
+  millionths = draw.portions.sum(portion => portion.line.rate.units * portion.seeds)
+  drawing = decimal_with_commas(seeds) + if seeds == 1 { " seed" } else { " seeds" }
+  expected = figures.in_full(millionths)
+    + if millionths == 1_000_000 { " plant" } else { " plants" }
+  opening = "The minimum of " + decimal_with_commas(draw.minimum)
+  if millionths >= draw.minimum * 1_000_000 {
+    opening + " is reached: draw " + drawing + ", and expect " + expected + "."
+  } else {
+    opening
+      + " is OUT OF REACH.\nThe most that can be expected is "
+      + expected
+      + ", by drawing "
+      + drawing
+      + "."
+  }
+}
+
 fn verdict(plan: Plan) -> Text {
+  claim result == verdict_on(plan.draw())
+
   wanted = plan.draw().minimum.with_commas()
   plants = plan.draw().plants
   noun = if plants == 1 { "plant" } else { "plants" }
-  expected = "{plants.text().without_trailing_zeros().with_commas()} {noun}"
+  expected = "{figures.shortest(plants)} {noun}"
   seeds = plan.draw().portions.sum(portion => portion.seeds).with_noun("seed", "seeds")
   match plan {
     :reached(_) => "The minimum of {wanted} is reached: draw {seeds}, and expect {expected}."
