@@ -31,6 +31,21 @@ fn complain(exit_code: u8, message: Str) -> u8 {
 }
 
 fn main() -> u8 {
+  // What's planned is the sheet that was read, for the minimum that was asked for.
+  claim before planner.plan(lines, minimum) {
+    (any sheet.parse(_) returned listed { listed == lines })
+      and any cli.read<Options>(_, _, _, _, _) returned options { options.minimum == minimum }
+  }
+
+  // It exits with 0 or 1 only after it has printed that plan's report, and 0 means "reached".
+  claim if result <= 1 {
+    any planner.plan(_, _) returned made {
+      io.printed() == report.render(made) and (result == 0) == (made is :reached(_))
+    }
+  }
+
+  claim if result == 2 { io.write_stdout never called }
+
   options = cli.read<Options>("seed-draw") catch e { return cli.report(e) }
   lines = read_lines(options.file) catch e { return complain(2, "{e}") }
   plan = planner.plan(lines, options.minimum) catch e { return complain(2, "{e}") }

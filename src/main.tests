@@ -54,3 +54,47 @@ test "a mistake exits with 2, and prints no plan" with scenarios {
       == refused("a row has a different number of cells than the header, on line 4")
   })
 }
+
+test "a sheet that isn't UTF-8 is refused" with scenarios {
+  with_tool(() => {
+    scenarios.write_file("latin.csv", concat([lines_csv, "caf", [0xe9], ",9,1,5\n"]))
+    expect run_command("-m 1 latin.csv") == refused("the sheet isn't UTF-8 text")
+  })
+}
+
+type Few = Int where 0 <= it <= 30
+type Percent = Int where 0 <= it <= 100
+type Rows = List<(Few, Percent, Few)> where it.size <= 5
+
+test "for any sheet, the exit code and the printed draw follow from its stocks" (
+  rows: Rows,
+  minimum: Few,
+) with scenarios {
+  var input = "reserve,germination,line,stock\n", most_hundredths = 0
+  for at, (stock, percent, reserve) in rows {
+    input.add("{reserve},{percent}%,L{at},{stock}\n")
+    most_hundredths += percent * max(stock - reserve, 0)
+  }
+
+  with_tool(() => {
+    result = run_command("-m {minimum}", input: input)
+    printed = result.stdout.lines()
+    var hundredths = 0
+    for at, (stock, percent, reserve) in rows {
+      cells = printed[at + 1].words().list()
+      drawn = cells[4].to_int() else panic("Draw isn't a number")
+      expect cells[0] == "L{at}" and cells[5] == "{stock - drawn}"
+      expect drawn == 0 or (stock - drawn >= reserve and percent > 0)
+      hundredths += percent * drawn
+    }
+
+    verdict = printed[rows.size + 2]
+    if most_hundredths >= minimum * 100 {
+      expect result.exit_code == 0 and hundredths / 100 == minimum
+      expect verdict.starts_with("The minimum of {minimum} is reached")
+    } else {
+      expect result.exit_code == 1 and hundredths == most_hundredths
+      expect verdict == "The minimum of {minimum} is OUT OF REACH."
+    }
+  })
+}

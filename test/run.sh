@@ -11,8 +11,16 @@ awk 'BEGIN {
 tail -n 1 plan | grep -q '^The minimum of 1,000,000,000,000 is reached'
 awk '/^L[0-9]/ {
   rows++
+  seeds += $5
   thousandths += $5 * substr($4, 3)
   if ($5 > 0 && ($2 - $5 < $3 || $4 == 0)) wrong++
+  if ($5 + $6 != $2) wrong++
+}
+/^The minimum/ {
+  gsub(",", "")
+  plants = sprintf("%.0f.%03d", int(thousandths / 1000), thousandths % 1000)
+  sub(/\.?0*$/, "", plants)
+  if ($8 != seeds || $12 "" != plants) wrong++
 }
 END { exit !(rows == 200000 && !wrong && thousandths >= 1e15 && thousandths < 1e15 + 1000) }' plan
 
