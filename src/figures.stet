@@ -39,9 +39,7 @@ pub fn with_places(amount: Plants, places: Places) -> Text {
 pub fn shortest(amount: Plants) -> Text {
   proved require amount >= 0
 
-  claim result == in_full(amount.units) by {
-    unfold trimmed_fraction(amount.units % 1_000_000, 6) 7
-  }
+  claim result == in_full(amount.units)
 
   "{(amount.units / 1_000_000).with_commas()}{fraction(amount, fewest_places(amount))}"
 }

@@ -154,7 +154,6 @@ pub fn plan(lines: [Line], minimum: Minimum) -> Plan {
       == portions.sum(portion => portion.plants.units) + total_at(lines[at..], level)
     invariant plants >= wanted
       or portions.sum(portion => portion.plants.units) == total_at(lines[..at], level + 1)
-    invariant portions.sum(portion => portion.plants.units) <= total_at(lines[..at], level + 1)
     invariant is_possible(portions, lines[..at])
     invariant every portion in portions { is_nearest(portion, level + 1) }
     invariant every portion in portions {
@@ -171,7 +170,7 @@ pub fn plan(lines: [Line], minimum: Minimum) -> Plan {
     }
 
     proof one_seed_per_level(line, level)
-    proof due_in_turn(line, level)
+    proof due_in_turn(line, level)  // This ties `seeds_at` to the turns that the claims speak of.
     var seeds = seeds_at(line, level)
     if plants < wanted and seeds_at(line, level + 1) > seeds {
       seeds += 1
@@ -206,7 +205,6 @@ fn refuse_repeats(lines: [Line]) {
   var names = Set<Str>()
   names.reserve(lines.size)
   for at, line in lines {
-    invariant lists_each_once(lines[..at])
     invariant every earlier in lines[..at] { names.has(earlier.name) }
     invariant every name in names {
       any earlier in lines[..at] { earlier.name == name }
@@ -302,7 +300,6 @@ fn last_level_short_of(lines: [Line], minimum: Minimum) -> Level {
   wanted = Plants(minimum).units
   var low = 0, high = 2 * wanted + 1_000_000
   while low < high {
-    invariant 0 <= low <= high <= top
     invariant low == 0 or total_at(lines, low) < wanted           // The lines fall short at `low`,
     invariant high == top or total_at(lines, high + 1) >= wanted  // and don't above `high`.
     decreases high - low

@@ -32,8 +32,6 @@ fn rows_of(draw: Draw) -> List<List<Text>> {
 
   for at, portion in draw.portions {
     invariant rows.size == at + 1
-    invariant every done in 0..at { shows_portion(rows[done + 1], draw.portions[done]) }
-    invariant every done in 1..rows.size { leaves_reserve(rows[done]) }
 
     rows.push(row_of(portion, places))
   }

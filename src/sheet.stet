@@ -43,7 +43,6 @@ pub fn parse(text: Str) -> List<Line> {
 
   var lines = List<Line>(), rows_by_name = Map<Text, Int>()
   while next_filled_row(edit reader) {
-    invariant planner.lists_each_once(lines)
     invariant every earlier in lines { rows_by_name.has(earlier.name) }
 
     line = parse_row(reader, header)

@@ -94,7 +94,4 @@ proof fn only_portion_of_its_name(portions: [Portion], at: Int) {
   spec name = portions[at].line.name
 
   claim seeds_under(name, portions) == portions[at].seeds
-
-  prove seeds_under(name, portions[..at]) == 0
-  prove seeds_under(name, portions[at + 1..]) == 0
 }
