@@ -1,6 +1,10 @@
 # Notes
 
 ## Open questions about the spec
+- **Are names that look alike the same line?** Here they aren't. `A1` and `a1` are two lines, and so
+  are two names that print the same, such as one with an invisible mark, or an `é` that's stored in
+  two ways. If they're really one line, its spare seeds are drawn twice, out of its reserve.
+  Refusing them would be safer, but would also refuse a collection that tells lines apart by case.
 - **May evenness cost seeds?** Here it may. The planner stops at the first seed that reaches the
   minimum, so it overshoots by less than one plant. It doesn't then put back a poor sprouter's
   seeds, even if the minimum would still be met, since that would make the draw less even.
@@ -27,7 +31,8 @@
   spare".
 - With a minimum that's small beside the number of lines, a line that could sprout may get no seed.
 - A blank cell is refused, even for a reserve. Write 0 for none.
-- A rate with too many decimal places is refused, and never rounded.
+- A rate with too many decimal places is refused, and never rounded. Zeros at its end don't count,
+  and it may have an exponent, as in `5E-05`.
 - Spaces around a cell are dropped, and empty rows are skipped, even above the header.
 - A row with more or fewer cells than the header is refused. So is a header that has one of the four
   columns twice.

@@ -61,8 +61,8 @@ match planner.plan(lines, 90) {
 ```
 
 That prints `ridge: 50 seeds` and `creek: 100 seeds`. `sheet.parse` reads lines from CSV text, and
-`report.render` writes the command's report. `plan` fails with `RepeatedLine` if two lines have the
-same name.
+`report.render(plan)` writes the command's report, for the minimum that the plan was made for.
+`plan` fails with `RepeatedLine` if two lines have the same name.
 
 ## How the draw is chosen
 
@@ -79,8 +79,10 @@ fewer, so put any safety margin into the minimum.
 
 ## What's proved, and what's tested
 
-These are proved of `planner.plan`, for all lines and every minimum:
-- No seed comes out of a reserve, or from a line that can't sprout.
+**The plan.** These are proved of `planner.plan`, for all lines and every minimum:
+- It refuses a list if two of its lines have exactly the same name, and accepts every other list.
+- No seed comes out of a reserve, even if you add up all that's listed under one name. None comes
+  from a line that can't sprout.
 - Each line's expected plants are its seeds times its rate, and the total is their sum.
 - If the stocks can give the minimum, the draw reaches it, and passes it by less than one plant.
 - If they can't, the plan says so, and its draw expects the most plants that the stocks allow.
@@ -90,6 +92,27 @@ These are proved of `planner.plan`, for all lines and every minimum:
 - A poorer sprouter never gets fewer seeds than a better one, unless it has run out or can't sprout.
 - It always finishes, and never overflows or panics.
 
-Reading the sheet (which includes refusing a line that's listed twice), printing the report and the
-exit codes are only tested. The tests also compare the planner with a model that draws one seed at
-a time, and run the built command on 200,000 lines.
+No check can tell that two different names mean one line, even if they look alike. The tests also
+compare the planner with a model that draws one seed at a time.
+
+**The report.** These are proved, for every plan:
+- Each line has a row of cells that give its figures exactly, with nothing rounded. Draw and Left
+  add up to Stock, and Left is at least Reserve wherever a seed is drawn.
+- A row has a note just when its line can't give another seed that may sprout, and the note is true.
+- The verdict gives the plan's own minimum, and the exact totals of the rows' seeds and plants. It
+  says "reached" just when those plants come to the minimum.
+- Writing the report never panics.
+
+Laying the cells out as a table under their headings is only tested, by reading back the reports of
+generated lines. Only the planner can make or change a `Draw`. If a caller relabels one, as by
+putting a short draw in `:reached`, a check at run time panics.
+
+**The sheet.** It's proved that `sheet.parse` never gives two lines the same name and never panics,
+and that a cell's count or rate is the number that the standard library reads there, with nothing
+rounded. The rest is only tested: that a good sheet is accepted with all its rows, that each cell
+comes from the right column, that spaces are dropped, and what a refusal says.
+
+**The command.** It's proved to plan the lines that `sheet.parse` gave it, for the minimum that was
+asked for. It exits with 0 or 1 only after printing that plan's whole report, and 0 means that the
+minimum is reached. Reading the file, and which mistakes exit with 2 or 3, are only tested. The
+tests run the command on generated sheets, and the built program on 200,000 lines.

@@ -135,3 +135,8 @@ test "any sheet gives just its lines, in order, or is refused at its first repea
     expect parse(text) == listed.map(((_, line)) => line)
   }
 }
+
+test "a rate may end in zeros or have an exponent, as spreadsheets write them" {
+  cell = each("0.00005000", "5E-05", "0.005000%")
+  expect parse("{header}A,9,{cell},0")[0].rate == 0.00005
+}
