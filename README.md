@@ -6,7 +6,7 @@ draws a line below its reserve. It's a Stet library, with a small command that d
 
 ## The command
 
-    stet build -o tmp/seed-draw
+    stet build src/seed-draw/main.stet -o tmp/seed-draw
     tmp/seed-draw --minimum 150 examples/lines.csv
 
 ```text
@@ -43,8 +43,10 @@ line or the sheet, and 3 if the plan couldn't be printed.
 
 ## The library
 
-[src/planner.stet](src/planner.stet) is the planner. It does no input or output, and needs only
-src/proofs/ beside it. [examples/demo.stet](examples/demo.stet) is a whole program that calls it:
+Add it to your own project with `stet add DIR bank/planner`, where DIR is this folder and `bank` is
+any scope that you choose. Then import `bank/planner`, and if you need them, `bank/planner/sheet` and
+`bank/planner/report`. None of them does any input or output.
+[examples/demo.stet](examples/demo.stet) is a whole program that calls [the planner](planner.stet):
 
 ```stet
 lines = [

@@ -1,6 +1,6 @@
 // Calls the planner as a library.
 
-import ../src/planner { Line }
+import planner { Line }
 
 fn main() {
   lines = [

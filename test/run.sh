@@ -2,6 +2,10 @@
 # Runs the built program, $PROGRAM, on a large sheet, and on what a simulated machine can't show.
 set -eu
 
+scratch=$(mktemp -d)
+trap 'rm -rf "$scratch"' EXIT
+cd "$scratch"
+
 # The columns of the plan are line, stock, reserve, germination, draw and left.
 awk 'BEGIN {
   print "line,stock,germination,reserve"

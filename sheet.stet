@@ -1,6 +1,8 @@
 // Reads a curator's lines from CSV text, whose header names the columns line, stock, germination
 // and reserve. They may come in any order and any case, and other columns are ignored.
 
+pub module
+
 import csv
 import unicode
 import ./planner { Line, Plants, Rate, Seeds }
@@ -32,7 +34,7 @@ table expected_in(column: Column) -> Str {
 }
 
 // Returns the lines in the order listed, or fails with a `Problem` or a `csv.ParseError`.
-pub fn parse(text: Str) -> List<Line> {
+pub fn parse(text: Str) -> List<Line> fails Problem | csv.ParseError {
   claim never panics
   claim if succeeds { planner.lists_each_once(result) }
 

@@ -4,6 +4,8 @@
 // of seeds that comes nearest to that level, or all that it can spare if that's fewer. The level
 // stops rising when the lines together reach the minimum. All arithmetic is exact.
 
+pub module
+
 part proofs/planner
 
 pub type Seeds = Int where it >= 0
@@ -73,7 +75,7 @@ RepeatedLine is Shown {
 // Returns the most even draw that reaches `minimum` expected plants. Where lines tie for a seed,
 // the one that's listed first gives it. Fails with `RepeatedLine` if a line is listed twice, since
 // its spare seeds could then be drawn twice, out of its reserve.
-pub fn plan(lines: [Line], minimum: Minimum) -> Plan {
+pub fn plan(lines: [Line], minimum: Minimum) -> Plan fails RepeatedLine {
   claim never panics
   claim terminates
 

@@ -1,5 +1,7 @@
 // Writes a plan out for a curator to read.
 
+pub module
+
 import unicode
 import ./figures { Places }
 import ./planner { Draw, Plan, Portion }

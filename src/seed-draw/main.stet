@@ -6,10 +6,10 @@
 import cli
 import error
 import io
+import planner
 import system
-import ./planner
-import ./report
-import ./sheet
+import planner/report
+import planner/sheet
 
 // Plans how many seeds to draw from each maternal line, for an even spread of expected plants.
 data Options {
