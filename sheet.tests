@@ -140,3 +140,8 @@ test "a rate may end in zeros or have an exponent, as spreadsheets write them" {
   cell = each("0.00005000", "5E-05", "0.005000%")
   expect parse("{header}A,9,{cell},0")[0].rate == 0.00005
 }
+
+test "a name with nothing to see is refused, as a blank one is" {
+  name = each("\u{200b}", "\u{200e}", "\u{feff} \u{ad}")
+  expect parse("{header}{name},9,1,5") fails Problem.bad_cell(2, :line, _)
+}

@@ -98,3 +98,13 @@ test "for any sheet, the exit code and the printed draw follow from its stocks" 
     }
   })
 }
+
+test "a line is refused if it's listed again under a name that prints the same" with scenarios {
+  (first, again) = each(("A", "A\u{200e}"), ("caf\u{e9}", "cafe\u{301}"), ("A 1", "A\u{a0}1"))
+  input = "line,stock,germination,reserve\n{first},10,1,5\n{again},10,1,5\n"
+  with_tool(() => {
+    result = run_command("-m 10", input: input)
+    expect result.exit_code == 2 and result.stdout == ""
+    expect result.stderr.ends_with("is already listed in row 2\n")
+  })
+}
