@@ -1,0 +1,1 @@
+// Says which names stand for the same line.
