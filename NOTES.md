@@ -1,10 +1,10 @@
 # Notes
 
 ## Open questions about the spec
-- **Are names that look alike the same line?** Here they aren't. `A1` and `a1` are two lines, and so
-  are two names that print the same, such as one with an invisible mark, or an `é` that's stored in
-  two ways. If they're really one line, its spare seeds are drawn twice, out of its reserve.
-  Refusing them would be safer, but would also refuse a collection that tells lines apart by case.
+- **Are `A1` and `a1` the same line?** Here they aren't, and nor are names in look-alike letters, such
+  as a Latin and a Cyrillic A. If they're really one line, its spare seeds are drawn twice, out of
+  its reserve. Refusing them would be safer, but would also refuse a collection that tells lines
+  apart by case.
 - **May evenness cost seeds?** Here it may. The planner stops at the first seed that reaches the
   minimum, so it overshoots by less than one plant. It doesn't then put back a poor sprouter's
   seeds, even if the minimum would still be met, since that would make the draw less even.
@@ -22,7 +22,7 @@
    plants has a smaller sum of squares of expected plants per line.
 6. A poorer sprouter never gets fewer seeds than a better one, unless it has run out or can't sprout.
 7. A sheet that's mistyped, or lists a line twice, is refused. It's never guessed at. The library
-   refuses a list that has a line twice, too.
+   refuses a list that has a line twice, too. Names that print the same are one line.
 8. What's printed is the plan. In each row, Draw and Left add up to Stock, and the note is true. The
    verdict's totals are those of the rows, and it says "reached" only if they reach my minimum.
 
@@ -36,5 +36,8 @@
 - Spaces around a cell are dropped, and empty rows are skipped, even above the header.
 - A row with more or fewer cells than the header is refused. So is a header that has one of the four
   columns twice.
-- Names are otherwise compared exactly, so `A1` and `a1` are different lines.
+- Names are compared without their invisible and control characters (tabs and line breaks among
+  them), or the spaces around them. Any run of spaces, of any kind, counts as one, and it doesn't
+  matter how an accent is stored. A name with nothing left is blank. The plan keeps each name as it
+  was given.
 - A sheet with a header and no lines is valid, and can give no plants.

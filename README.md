@@ -33,7 +33,7 @@ Other columns are ignored.
 
 | Column | What it holds |
 |-|-|
-| `line` | A name that no other row has |
+| `line` | A name that no other row has, even with other spacing or invisible characters |
 | `stock` | The seeds in storage, as a whole number |
 | `germination` | A fraction from 0 to 1 with up to 6 decimal places, such as `0.75`, or a percentage with up to 4, such as `75%` |
 | `reserve` | The seeds to leave in storage, as a whole number |
@@ -64,7 +64,7 @@ match planner.plan(lines, 90) {
 
 That prints `ridge: 50 seeds` and `creek: 100 seeds`. `sheet.parse` reads lines from CSV text, and
 `report.render(plan)` writes the command's report, for the minimum that the plan was made for.
-`plan` fails with `RepeatedLine` if two lines have the same name.
+`plan` fails with `RepeatedLine` if two lines have names that read the same.
 
 ## How the draw is chosen
 
@@ -82,7 +82,7 @@ fewer, so put any safety margin into the minimum.
 ## What's proved, and what's tested
 
 **The plan.** These are proved of `planner.plan`, for all lines and every minimum:
-- It refuses a list if two of its lines have exactly the same name, and accepts every other list.
+- It refuses a list if two of its lines have the same name, and accepts every other list.
 - No seed comes out of a reserve, even if you add up all that's listed under one name. None comes
   from a line that can't sprout.
 - Each line's expected plants are its seeds times its rate, and the total is their sum.
@@ -94,8 +94,9 @@ fewer, so put any safety margin into the minimum.
 - A poorer sprouter never gets fewer seeds than a better one, unless it has run out or can't sprout.
 - It always finishes, and never overflows or panics.
 
-No check can tell that two different names mean one line, even if they look alike. The tests also
-compare the planner with a model that draws one seed at a time.
+Which names count as the same is only tested, and no check can tell that two names which read
+differently mean one line. The tests also compare the planner with a model that draws one seed at a
+time.
 
 **The report.** These are proved, for every plan:
 - Each line has a row of cells that give its figures exactly, with nothing rounded. Draw and Left

@@ -8,6 +8,8 @@ pub module
 
 part proofs/planner
 
+import ./names
+
 pub type Seeds = Int where it >= 0
 
 // A number of expected plants, to a millionth of a plant.
@@ -21,7 +23,7 @@ pub const max_minimum = 1_000_000_000_000
 
 pub type Minimum = Int where 0 <= it <= max_minimum
 
-// The seed of one mother plant. Its name is what tells it from the others.
+// The seed of one mother plant. Its name, as a person reads it, tells it from the others.
 pub data Line { name: Text, stock: Seeds, rate: Rate, reserve: Seeds }
 
 // What's drawn from one line, and the plants that are expected from it.
@@ -65,7 +67,7 @@ pub fn Line.usable_seeds(self) -> Seeds {
   if @rate == 0 { 0 } else { max(@stock - @reserve, 0) }
 }
 
-// Two entries in a list of lines have this name.
+// Two entries in a list of lines have this name, or ones that read the same.
 pub data RepeatedLine { name: Text }
 
 RepeatedLine is Shown {
@@ -202,30 +204,33 @@ pub fn plan(lines: [Line], minimum: Minimum) -> Plan fails RepeatedLine {
 
 fn refuse_repeats(lines: [Line]) {
   claim succeeds == lists_each_once(lines)
-  claim if fails RepeatedLine { name } { lines.count(line => line.name == name) >= 2 }
+  claim if fails RepeatedLine { name } { lines.count(line => is_called(line, name)) >= 2 }
 
-  var names = Set<Str>()
-  names.reserve(lines.size)
+  var keys = Set<Text>()
+  keys.reserve(lines.size)
   for at, line in lines {
-    invariant every earlier in lines[..at] { names.has(earlier.name) }
-    invariant every name in names {
-      any earlier in lines[..at] { earlier.name == name }
+    invariant every earlier in lines[..at] { keys.has(names.key(earlier.name)) }
+    invariant every key in keys {
+      any earlier in lines[..at] { names.key(earlier.name) == key }
     }
 
-    if not names.add(line.name) { fail RepeatedLine { name: line.name } }
+    if not keys.add(names.key(line.name)) { fail RepeatedLine { name: line.name } }
   }
 }
 
-// Whether no two of the lines have the same name.
+// Whether the line has this name, or one that reads the same.
+pub spec fn is_called(line: Line, name: Str) -> Bool { names.key(line.name) == names.key(name) }
+
+// Whether no two of the lines have names that read the same.
 pub spec fn lists_each_once(lines: [Line]) -> Bool {
   every at, line in lines {
-    every other_at, other in lines { at == other_at or line.name != other.name }
+    every other_at, other in lines { at == other_at or not is_called(line, other.name) }
   }
 }
 
 // All the seeds that these portions take from the line with this name.
 pub spec fn seeds_under(name: Str, portions: [Portion]) -> Int {
-  portions.sum(portion => if portion.line.name == name { portion.seeds } else { 0 })
+  portions.sum(portion => if is_called(portion.line, name) { portion.seeds } else { 0 })
 }
 
 // The plants that could be expected from every seed above the reserves, in millionths.

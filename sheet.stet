@@ -5,6 +5,7 @@ pub module
 
 import csv
 import unicode
+import ./names
 import ./planner { Line, Plants, Rate, Seeds }
 
 pub type Column = line | stock | germination | reserve
@@ -43,18 +44,19 @@ pub fn parse(text: Str) -> List<Line> fails Problem | csv.ParseError {
   if not next_filled_row(edit reader) { fail Problem.missing_column(:line) }
   header = parse_header(reader)
 
-  var lines = List<Line>(), rows_by_name = Map<Text, Int>()
+  var lines = List<Line>(), rows_by_key = Map<Text, Int>()
   while next_filled_row(edit reader) {
-    invariant every earlier in lines { rows_by_name.has(earlier.name) }
+    invariant every earlier in lines { rows_by_key.has(names.key(earlier.name)) }
 
     line = parse_row(reader, header)
 
     // If a line were listed twice, its spare seeds could be drawn twice, out of its reserve.
-    if rows_by_name.get(line.name) is some(first_row) {
+    key = names.key(line.name)
+    if rows_by_key.get(key) is some(first_row) {
       fail Problem.repeated_name(reader.row_number, first_row, line.name)
     }
 
-    rows_by_name[line.name] = reader.row_number
+    rows_by_key[key] = reader.row_number
     lines.push(line)
   }
 
@@ -76,22 +78,22 @@ type Header { width: Size, line: Size, stock: Size, germination: Size, reserve: 
   where line < width and stock < width and germination < width and reserve < width
 
 fn parse_header(reader: csv.Reader) -> Header {
-  names = reader.row.map(name => unicode.trim(name).lower_ascii())
-  if Column.all.any(column => names.count(name => name == column.name) > 1) {
+  headings = reader.row.map(cell => unicode.trim(cell).lower_ascii())
+  if Column.all.any(column => headings.count(heading => heading == column.name) > 1) {
     fail csv.ParseError { line: reader.line, kind: :duplicate_column }
   }
 
   Header {
-    width: names.size,
-    line: position_of(:line, names),
-    stock: position_of(:stock, names),
-    germination: position_of(:germination, names),
-    reserve: position_of(:reserve, names),
+    width: headings.size,
+    line: position_of(:line, headings),
+    stock: position_of(:stock, headings),
+    germination: position_of(:germination, headings),
+    reserve: position_of(:reserve, headings),
   }
 }
 
-fn position_of(column: Column, names: [Text]) -> Size {
-  names.find_where(name => name == column.name) else fail Problem.missing_column(column)
+fn position_of(column: Column, headings: [Text]) -> Size {
+  headings.find_where(heading => heading == column.name) else fail Problem.missing_column(column)
 }
 
 fn parse_row(reader: csv.Reader, header: Header) -> Line {
@@ -114,7 +116,7 @@ fn parse_cell<T: Owned>(reader: csv.Reader, column: Column, at: Size, parser: fn
 }
 
 fn parse_name(cell: Str) -> Text? {
-  if cell.is_empty() { none } else { cell }
+  if names.key(cell).is_empty() { none } else { cell }
 }
 
 fn parse_seeds(cell: Str) -> Seeds? {

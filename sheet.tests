@@ -82,7 +82,7 @@ test "a row with too few cells is refused, even if it lacks only an ignored one"
   }
 }
 
-test "names are compared exactly, once the spaces around them are dropped" {
+test "case and spaces within a name tell lines apart, and spaces around it don't" {
   expect parse("{header}A1,9,1,5\na1,9,1,5\nA 1,9,1,5").map(line => line.name)
     == ["A1", "a1", "A 1"]
   expect parse("{header}A1,9,1,5\n\"\u{a0}A1\t\",0,0,0") fails Problem.repeated_name(3, 2, "A1")

@@ -88,7 +88,7 @@ proof fn nearest_costs_least(rate: Int, seeds: Int, other: Int, level: Int) {
 proof fn only_portion_of_its_name(portions: [Portion], at: Int) {
   require 0 <= at < portions.size
   require every other_at, other in portions {
-    other_at == at or other.line.name != portions[at].line.name
+    other_at == at or not is_called(other.line, portions[at].line.name)
   }
 
   spec name = portions[at].line.name
