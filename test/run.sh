@@ -39,3 +39,13 @@ if [ -w /dev/full ]; then
   [ "$code" = 3 ]
   grep -q 'the output is incomplete' err
 fi
+
+# One very long name doesn't make every row as long.
+awk 'BEGIN {
+  print "line,stock,germination,reserve"
+  for (i = 0; i < 30000; i++) printf "x"
+  print ",9,1,0"
+  for (i = 0; i < 2000; i++) printf "L%d,9,1,0\n", i
+}' > long.csv
+"$PROGRAM" --minimum 1 long.csv > plan
+[ "$(wc -c < plan)" -lt 500000 ]
