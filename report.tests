@@ -152,3 +152,25 @@ test "the totals are exact for the largest minimum, in the most seeds that it ca
   check_report([(most, 0.000001, 0), (most, 0.000001, 1)], planner.max_minimum)
   check_report([(most, 0.999999, 0), (most, 0.000001, most - 1)], planner.max_minimum)
 }
+
+type NameLength = Int where 0 <= it <= 400
+type NameLengths = List<NameLength> where it.size <= 6
+
+test "whatever the other names are, a row has its own name and figures, and little padding" (
+  lengths: NameLengths,
+  minimum: planner.Minimum,
+) {
+  letter = each("x", "\u{754c}")
+  var lines = List<Line>()
+  for at, length in lengths {
+    lines.push(Line { name: "{at}{letter.repeat(length)}", stock: 9 + at, rate: 0.5, reserve: 2 })
+  }
+
+  report = report_for(lines, minimum)
+  printed = report.lines()
+  expect printed[0].size <= 200 and printed[lines.size + 1] == ""
+  for at, line in lines {
+    _ = check_row(printed[at + 1], line)
+    expect printed[at + 1].size <= line.name.size + 200
+  }
+}
