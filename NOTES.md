@@ -29,6 +29,7 @@
 ## Other rules
 - A row has one note at most. "can't sprout" comes before "already below reserve" or "no more to
   spare".
+- A name of over 60 characters is printed whole, but its row isn't lined up with the others.
 - With a minimum that's small beside the number of lines, a line that could sprout may get no seed.
 - A blank cell is refused, even for a reserve. Write 0 for none.
 - A rate with too many decimal places is refused, and never rounded. Zeros at its end don't count,

@@ -14,8 +14,32 @@ pub fn render(plan: Plan) -> Text {
   "{table_of(plan.draw())}\n{verdict(plan)}\n"
 }
 
+// The most characters that the column of names is widened for. Every row is padded to that column's
+// width, so without a limit, one very long name would make them all as long.
+const max_aligned_name = 60
+
 fn table_of(draw: Draw) -> Text {
-  rows = rows_of(draw)
+  // A row with a longer name is laid out by itself, and an empty row keeps its place.
+  var rows = rows_of(draw), long_rows = Map<Int, Text>()
+  for at, edit row in rows {
+    if row.first() is some(name) and name.char_count() > max_aligned_name {
+      long_rows[at] = lay_out([row])
+      row.clear()
+    }
+  }
+
+  aligned = lay_out(rows)
+  if long_rows.is_empty() { return aligned }
+
+  var text = ""
+  for at, printed in aligned.lines() {
+    if long_rows.get(at) is some(long_row) { text.add(long_row) } else { text.add("{printed}\n") }
+  }
+
+  text
+}
+
+fn lay_out(rows: [List<Text>]) -> Text {
   unicode.format_table(rows, [:left, :right, :right, :right, :right, :right, :right, :left])
 }
 

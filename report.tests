@@ -174,3 +174,22 @@ test "whatever the other names are, a row has its own name and figures, and litt
     expect printed[at + 1].size <= line.name.size + 200
   }
 }
+
+test "a row with a very long name stands apart, and the others stay lined up" {
+  long = "x".repeat(61)
+  lines = [
+    Line { name: "A", stock: 9, rate: 1, reserve: 5 },
+    Line { name: "{long}\n", stock: 9, rate: 1, reserve: 8 },
+    Line { name: "B", stock: 9, rate: 1, reserve: 5 },
+  ]
+
+  expect report_for(lines, 5) == """
+    Line  Stock  Reserve  Germination  Draw  Left  Expected plants  Note
+    A         9        5            1     2     7                2
+    {long}\u{fffd}  9  8  1  1  8  1  no more to spare
+    B         9        5            1     2     7                2
+
+    The minimum of 5 is reached: draw 5 seeds, and expect 5 plants.
+
+    """
+}
