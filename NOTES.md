@@ -16,7 +16,7 @@
 1. No line is ever drawn below its reserve.
 2. No seed is taken from a line that can't sprout.
 3. If my stocks can give the minimum, the draw expects at least that many plants, and less than one
-   plant more.
+   plant more. It stops at the seed that reaches the minimum.
 4. If they can't, I'm told so, along with the most plants that could be expected.
 5. Expected plants are spread as evenly as stocks allow: no other draw that expects at least as many
    plants has a smaller sum of squares of expected plants per line.

@@ -86,7 +86,8 @@ fewer, so put any safety margin into the minimum.
 - No seed comes out of a reserve, even if you add up all that's listed under one name. None comes
   from a line that can't sprout.
 - Each line's expected plants are its seeds times its rate, and the total is their sum.
-- If the stocks can give the minimum, the draw reaches it, and passes it by less than one plant.
+- If the stocks can give the minimum, the draw reaches it, and passes it by less than one plant. No
+  seed is drawn after the one that reaches it.
 - If they can't, the plan says so, and its draw expects the most plants that the stocks allow.
 - No other draw that keeps the reserves, and expects at least as many plants as this one, is more
   even.

@@ -134,6 +134,18 @@ pub fn plan(lines: [Line], minimum: Minimum) -> Plan fails RepeatedLine {
     }
   }
 
+  // No seed is drawn once the minimum is reached: without the last one, the draw would fall short.
+  claim if succeeds and result is :reached(_) {
+    if minimum == 0 {
+      expected == 0
+    } else {
+      any at, portion in portions_drawn {
+        gives_last_seed(portions_drawn, at)
+          and expected - portion.line.rate.units < minimum * 1_000_000
+      }
+    }
+  }
+
   // A poorer sprouter never gets fewer seeds than a better one, unless it has run out.
   claim if succeeds {
     every poorer in portions_drawn {
@@ -148,6 +160,8 @@ pub fn plan(lines: [Line], minimum: Minimum) -> Plan fails RepeatedLine {
   wanted = Plants(minimum)
   level = last_level_short_of(lines, minimum)
   var plants = Plants.units(Int(millionths_at(lines, level))), portions = List<Portion>()
+
+  spec var last = -1  // The last line to take a tied seed, if any has.
 
   // The lines whose next seed falls due at the next level are tied. They take it in turn, for as
   // long as plants are missing.
@@ -173,12 +187,21 @@ pub fn plan(lines: [Line], minimum: Minimum) -> Plan fails RepeatedLine {
       }
     }
 
+    invariant if last < 0 {
+      plants.units == total_at(lines, level)
+    } else {
+      gives_last_seed(portions, last)
+        and last_turn(portions[last]) == level + 1
+        and plants.units - portions[last].line.rate.units < wanted.units
+    }
+
     proof one_seed_per_level(line, level)
     proof due_in_turn(line, level)  // This ties `seeds_at` to the turns that the claims speak of.
     var seeds = seeds_at(line, level)
     if plants < wanted and seeds_at(line, level + 1) > seeds {
       seeds += 1
       plants += line.rate
+      spec last = at
     }
 
     portions.push(Portion { line, seeds, plants: line.rate * seeds })
@@ -261,6 +284,15 @@ pub spec fn has_more(portion: Portion) -> Bool {
 // A seed's turn is the level that's halfway between its line's expected plants without and with it.
 pub spec fn last_turn(portion: Portion) -> Int { (2 * portion.seeds - 1) * portion.line.rate.units }
 pub spec fn next_turn(portion: Portion) -> Int { (2 * portion.seeds + 1) * portion.line.rate.units }
+
+// Whether this portion has the seed whose turn comes last of all that are drawn.
+pub spec fn gives_last_seed(portions: [Portion], at: Int) -> Bool {
+  0 <= at < portions.size and portions[at].seeds > 0 and every other_at, other in portions {
+    other.seeds == 0
+      or last_turn(other) < last_turn(portions[at])
+      or (last_turn(other) == last_turn(portions[at]) and other_at <= at)
+  }
+}
 
 // Expected plants per line, in halves of a millionth, so that half of any rate is a whole number.
 type Level = Int where 0 <= it <= 2_000_000 * (max_minimum + 1)
