@@ -48,7 +48,10 @@ fn main() -> u8 {
 
   options = cli.read<Options>("seed-draw") catch e { return cli.report(e) }
   lines = read_lines(options.file) catch e { return complain(2, "{e}") }
-  plan = planner.plan(lines, options.minimum) catch e { return complain(2, "{e}") }
+  plan = planner.plan(lines, options.minimum) catch _ {
+    panic("sheet.parse never gives a line twice")
+  }
+
   io.write_stdout(report.render(plan)) catch e {
     return complain(3, "the output is incomplete: {e}")
   }
