@@ -71,3 +71,9 @@ test "a name is the same line as whatever a table prints for it" {
     }
   }
 }
+
+test "long names that differ only at one end are different lines" {
+  stem = "accession ".repeat(100)
+  lines = [line_called("1{stem}1"), line_called("1{stem}2"), line_called("2{stem}1")]
+  expect planner.plan(lines, 15) is :reached(_)
+}

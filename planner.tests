@@ -105,3 +105,12 @@ test "a line that's listed twice is refused, since both entries would draw its s
 }
 
 expect "{RepeatedLine { name: "ridge" }}" == `line "ridge" is listed more than once`
+
+// NOTES.md asks the owner about these two.
+test "a draw with fewer plants may be more even, and the planner doesn't look for it" {
+  // 7, 3 and 1 seeds would give 1.4, 1.8 and 1 plants, where these give 1.6, 1.8 and 1.
+  expect plan_of([line_of(99, 0.2), line_of(99, 0.6), line_of(99, 1)], 4).seeds() == [8, 3, 1]
+
+  // 3, 1 and 1 seeds would give 1.5, 0.8 and 0.8 plants, where these give 1, 1.6 and 0.8.
+  expect plan_of([line_of(99, 0.5), line_of(99, 0.8), line_of(99, 0.8)], 3).seeds() == [2, 2, 1]
+}

@@ -145,3 +145,8 @@ test "a name with nothing to see is refused, as a blank one is" {
   name = each("\u{200b}", "\u{200e}", "\u{feff} \u{ad}")
   expect parse("{header}{name},9,1,5") fails Problem.bad_cell(2, :line, _)
 }
+
+test "a row with just one cell filled in isn't taken for an empty one" {
+  row = each("x,,,,", ",A,,,", ",,9,,", ",,,1,", ",,,,5")
+  expect parse("site,{header}{row}") fails Problem.bad_cell(2, _, _)
+}

@@ -49,3 +49,16 @@ awk 'BEGIN {
 }' > long.csv
 "$PROGRAM" --minimum 1 long.csv > plan
 [ "$(wc -c < plan)" -lt 500000 ]
+[ "$(grep -c '^L[0-9]' plan)" = 2000 ]
+
+# A read that fails isn't taken for the end of the sheet.
+code=0
+"$PROGRAM" --minimum 1 < . > plan 2> err || code=$?
+[ "$code" = 2 ]
+[ ! -s plan ]
+grep -q '"standard input"' err
+
+# A reader that leaves early doesn't get an exit code that stands for a whole plan.
+{ "$PROGRAM" --minimum 1 large.csv 2> err || echo $? > code; } | head -n 1 > /dev/null
+[ "$(cat code)" = 3 ]
+grep -q 'the output is incomplete' err

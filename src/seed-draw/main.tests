@@ -108,3 +108,11 @@ test "a line is refused if it's listed again under a name that prints the same" 
     expect result.stderr.ends_with("is already listed in row 2\n")
   })
 }
+
+test "--help exits with 0, and plans nothing" with scenarios {
+  with_tool(() => {
+    result = run_command("--help -m 31 lines.csv")
+    expect result.exit_code == 0 and result.stdout.starts_with("usage: seed-draw")
+    expect not result.stdout.contains("The minimum of")
+  })
+}
