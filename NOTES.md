@@ -5,9 +5,14 @@
   as a Latin and a Cyrillic A. If they're really one line, its spare seeds are drawn twice, out of
   its reserve. Refusing them would be safer, but would also refuse a collection that tells lines
   apart by case.
-- **May evenness cost seeds?** Here it may. The planner stops at the first seed that reaches the
-  minimum, so it overshoots by less than one plant. It doesn't then put back a poor sprouter's
-  seeds, even if the minimum would still be met, since that would make the draw less even.
+- **Must the draw be the most even of all that reach the minimum?** Here it's only the most even of
+  those that expect at least as many plants as it does. One that lands closer to the minimum can be
+  more even, and take fewer seeds. With rates of 0.2, 0.6 and 1 and a minimum of 4, the planner draws
+  8, 3 and 1 seeds, though 7, 3 and 1 would do. Finding the best of all is a knapsack search, which
+  can be very slow, and its draws needn't keep rule 6 or the order of ties.
+- **Should a cell with a line break in it be refused?** Here it isn't, since spreadsheets write notes
+  that way. But in a sheet that's typed by hand, two stray quotes, such as ditto marks in a column of
+  notes, make one cell of all that's between them. The lines in it are left out with no warning.
 - **Is a line that's already below its reserve an error?** Here it isn't. It's left alone.
 - **Should a plan that's out of reach still give a draw?** Here it does: every spare seed that can
   sprout. It's marked as out of reach, so that nobody takes it for a success.

@@ -39,7 +39,7 @@ Other columns are ignored.
 | `reserve` | The seeds to leave in storage, as a whole number |
 
 The exit code is 0 if the minimum is reached, 1 if it's out of reach, 2 for a mistake in the command
-line or the sheet, and 3 if the plan couldn't be printed.
+line or the sheet, and 3 if the plan couldn't be printed. `--help` also exits with 0.
 
 ## The library
 
@@ -76,8 +76,8 @@ That prints `ridge: 50 seeds` and `creek: 100 seeds`. `sheet.parse` reads lines 
 - **Ties.** If two seeds have the same turn, the line that's listed first gives its seed first.
 
 Seeds are whole, so the total may be a little over the minimum. Another draw might land closer to
-it, and the planner doesn't look for one. Expected plants are an average, and a real sowing may give
-fewer, so put any safety margin into the minimum.
+it, and be more even or take fewer seeds, and the planner doesn't look for one. Expected plants are
+an average, and a real sowing may give fewer, so put any safety margin into the minimum.
 
 ## What's proved, and what's tested
 
@@ -117,6 +117,7 @@ rounded. The rest is only tested: that a good sheet is accepted with all its row
 comes from the right column, that spaces are dropped, and what a refusal says.
 
 **The command.** It's proved to plan the lines that `sheet.parse` gave it, for the minimum that was
-asked for. It exits with 0 or 1 only after printing that plan's whole report, and 0 means that the
-minimum is reached. Reading the file, and which mistakes exit with 2 or 3, are only tested. The
-tests run the command on generated sheets, and the built program on 200,000 lines.
+asked for. Unless it's asked for `--help`, it exits with 0 or 1 only after printing that plan's whole
+report, and 0 means that the minimum is reached. Reading the file, and which mistakes exit with 2 or
+3, are only tested. The tests run the command on generated sheets, and the built program on 200,000
+lines.

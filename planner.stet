@@ -74,9 +74,10 @@ RepeatedLine is Shown {
   fn text(self) -> Text { "line \"{@name}\" is listed more than once" }
 }
 
-// Returns the most even draw that reaches `minimum` expected plants. Where lines tie for a seed,
-// the one that's listed first gives it. Fails with `RepeatedLine` if a line is listed twice, since
-// its spare seeds could then be drawn twice, out of its reserve.
+// Returns a draw that reaches `minimum` expected plants if the stocks allow, and is the most even
+// of all that expect as many plants as it does. Where lines tie for a seed, the one that's listed
+// first gives it. Fails with `RepeatedLine` if a line is listed twice, since its spare seeds could
+// then be drawn twice, out of its reserve.
 pub fn plan(lines: [Line], minimum: Minimum) -> Plan fails RepeatedLine {
   claim never panics
   claim terminates

@@ -37,7 +37,8 @@ fn main() -> u8 {
       and any cli.read<Options>(_, _, _, _, _) returned options { options.minimum == minimum }
   }
 
-  // It exits with 0 or 1 only after it has printed that plan's report, and 0 means "reached".
+  // It returns 0 or 1 only after it has printed that plan's report, and 0 means "reached". For
+  // --help it doesn't return, since cli.read ends the program with 0.
   claim if result <= 1 {
     any planner.plan(_, _) returned made {
       io.printed() == report.render(made) and (result == 0) == (made is :reached(_))
