@@ -196,7 +196,7 @@ pub fn plan(lines: [Line], minimum: Minimum) -> Plan fails RepeatedLine {
         and plants.units - portions[last].line.rate.units < wanted.units
     }
 
-    proof one_seed_per_level(line, level)
+    proof one_seed_per_level(line, level)  // So one more seed is all that a line can be due.
     proof due_in_turn(line, level)  // This ties `seeds_at` to the turns that the claims speak of.
     var seeds = seeds_at(line, level)
     if plants < wanted and seeds_at(line, level + 1) > seeds {
